@@ -1,0 +1,30 @@
+// The order in which levels go on the air.
+//
+// A pass takes one level from each step of the chain. It doesn't take them in order, but hops
+// about 0.618 of the way round each time. That spreads any run of levels along the whole message,
+// so part of a pass helps everywhere, and a fade doesn't wipe out neighboring steps.
+
+// A level's place in the endless stream. Like a sequence number, it wraps around.
+pub type Position = u64
+
+pub type Schedule { pub readonly steps: Int, hop: Int } where steps >= 1 and hop >= 0
+
+// Which step of the chain a level comes from, and in which pass.
+pub data Slot { step: Int, pass: u64 }
+
+pub fn Schedule.new(steps: Size) -> Schedule {
+  require steps >= 1
+  claim result.steps == steps
+
+  // A hop that shared a factor with the number of steps would miss some of them.
+  var hop = Int(i128(steps) * 618_034 / 1_000_000)
+  while hop > 1 and hop.gcd(steps) != 1 { hop -= 1 }
+  Schedule { steps, hop }
+}
+
+pub fn Schedule.slot(self, position: Position) -> Slot {
+  claim 0 <= result.step < @steps
+
+  hops = Int(position % u64(@steps))
+  Slot { step: Int(i128(hops) * @hop % @steps), pass: position / u64(@steps) }
+}
