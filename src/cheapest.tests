@@ -1,0 +1,32 @@
+fn picked(costs: [Cost], count: Size) -> List<u32> {
+  var picks = List.filled(count, u32(0))
+  pick(costs, edit picks)
+  picks
+}
+
+fn picked_by_sorting(costs: [Cost], count: Size) -> List<u32> {
+  List.filled_by(costs.size, at => u32(at)).sorted_by(at => (costs[at], at))[..count].sorted()
+}
+
+test picked {
+  [], 0                    => []
+  [9, 2, 7, 1], 2          => [1, 3]
+  [9, 2, 7, 1], 4          => [0, 1, 2, 3]
+  [5, 5, 5, 5], 3          => [0, 1, 2]
+  [5, 8, 5, 5, 0], 3       => [0, 2, 4]
+  [(1 << 62) - 1, 0, 1], 2 => [1, 2]
+}
+
+test "it picks what a sort would" (costs: List<Cost>, share: u8) {
+  count = costs.size * share / 255
+  expect picked(costs, count) == picked_by_sorting(costs, count)
+}
+
+test "it breaks every pattern of ties as a sort would" {
+  for pattern in 0..243 {
+    costs = List.filled_by(5, at => Cost(pattern / 3.pow(at) % 3))
+    for count in 0..=5 {
+      expect picked(costs, count) == picked_by_sorting(costs, count)
+    }
+  }
+}
