@@ -20,3 +20,64 @@ test "the levels on the air stay the same from one release to the next" {
     == [99, -77, 24, -83, -114, -33, 102, 18, -101, -7, 99, -122, -8, -78, 83, -67]
   expect Sender("tap").levels(1 << 40, 4) == [85, -11, 53, -32]
 }
+
+// The levels of one pass.
+fn pass_size(message: [u8]) -> Size { 2 * (message.size + 4) }
+
+fn delivery_of(message: [u8]) -> Outcome { :delivered(message) }
+
+test "a clean signal delivers any message, even with a single guess" (message: List<u8>) {
+  var receiver = Receiver(message.size, limit: 1)
+
+  // Two branches share a level one time in 256, so it takes a few passes to rule out ties.
+  receiver.receive(0, Sender(message).levels(0, 6 * pass_size(message)))
+  expect receiver.decode() == delivery_of(message)
+}
+
+test "a new receiver asks for one level for each byte of the frame" {
+  expect Receiver(6).decode() == :needs_more(Request { from: 0, count: 10 })
+  expect Receiver(0).decode() == :needs_more(Request { from: 0, count: 4 })
+}
+
+test "a request starts after the furthest burst, and is for a sixteenth more" {
+  var receiver = Receiver(6, limit: 4)
+  receiver.receive(500, List.filled(100, Level(0)))
+  receiver.receive(0, List.filled(61, Level(0)))
+  receiver.receive(9000, [])
+  expect receiver.decode() == :needs_more(Request { from: 600, count: 11 })
+}
+
+test "bursts may be lost, out of order, repeated or far in the future" {
+  sender = Sender("boiler")
+  var receiver = Receiver(6, limit: 16)
+  for from in [u64(70), 3, 70, u64.max_value() - 2, 1 << 50, 31] {
+    receiver.receive(from, sender.levels(from, 9))
+  }
+
+  expect receiver.decode() == delivery_of("boiler")
+}
+
+test "a frame with a bad checksum is never delivered, however clearly it's heard" {
+  var damaged = frame.seal("boiler")
+  damaged[each(0..10)] ^= each(0x01, 0x80)
+  sender = Sender { spine: chain.spine(frame.to_chunks(damaged)), schedule: Schedule(20) }
+  var receiver = Receiver(6, limit: 1)
+  receiver.receive(0, sender.levels(0, 200))
+  expect receiver.decode() == :needs_more(Request { from: 200, count: 13 })
+}
+
+test "a guess that passes is delivered even if a cheaper one fails" {
+  var damaged = frame.seal("boiler")
+  damaged[9] ^= 0x01
+  sender = Sender { spine: chain.spine(frame.to_chunks(damaged)), schedule: Schedule(20) }
+  var receiver = Receiver(6)
+  receiver.receive(0, sender.levels(0, 200))
+  expect receiver.decode() == delivery_of("boiler")
+}
+
+test "any bursts at all are taken in" (bursts: List<(Position, List<Level>)>) {
+  var receiver = Receiver(3, limit: 4)
+  for (from, levels) in bursts { receiver.receive(from, levels) }
+  expect receiver.levels_heard == bursts.sum(burst => burst.1.size)
+  expect receiver.decode() is :needs_more(_)
+}

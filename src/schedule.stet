@@ -7,6 +7,9 @@
 // A level's place in the endless stream. Like a sequence number, it wraps around.
 pub type Position = u64
 
+// Compares two positions the short way round.
+pub fn is_before(position: Position, other: Position) -> Bool { position -% other >= 1 << 63 }
+
 pub type Schedule { pub readonly steps: Int, hop: Int } where steps >= 1 and hop >= 0
 
 // Which step of the chain a level comes from, and in which pass.

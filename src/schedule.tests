@@ -17,3 +17,11 @@ test "an eighth of a pass reaches every quarter of the message" {
   visited = steps_visited(Schedule(136), each(0..136), 17)
   expect Set.of(visited.map(step => step / 34)).size == 4
 }
+
+test is_before {
+  3, 4               => true
+  4, 4               => false
+  5, 4               => false
+  u64.max_value(), 0 => true
+  0, u64.max_value() => false
+}
