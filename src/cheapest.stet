@@ -1,7 +1,10 @@
 // Picks the cheapest few from a list of costs, without sorting it.
 //
 // Counting the costs below some number is quick with vector instructions. So this bisects for the
-// cutoff that lets just enough in, and then collects them in a single pass.
+// cutoff that lets just enough in, and then collects them in a single pass. A long list is
+// first cut down to a shortlist, by a bound that's estimated from a sample.
+
+import masks
 
 // A sum of squared distances.
 pub type Cost = Int where 0 <= it < 1 << 62
@@ -15,6 +18,45 @@ pub fn pick(costs: [Cost], edit picks: [u32]) {
   require picks.size <= costs.size <= 1 << 32
   tested claim are_cheapest(picks, costs)
 
+  shortlist = positions_below(costs, estimate_bound(costs, picks.size))
+  if shortlist.size < picks.size {
+    pick_by_cutoff(costs, edit picks)
+  } else {
+    pick_by_cutoff(shortlist.map(at => costs[at]), edit picks)
+    for edit kept in picks { kept = shortlist[kept] }
+  }
+}
+
+// This is odd, so that the sample doesn't keep meeting the same branch of each guess.
+const sample_spacing = 17
+
+// Returns a number that about twice the wanted costs are below. A bad estimate only costs time.
+fn estimate_bound(costs: [Cost], wanted: Size) -> Int {
+  sample = List.filled_by(costs.size / sample_spacing, at => costs[at * sample_spacing])
+  find_cutoff(sample, min(sample.size, 2 * wanted / sample_spacing + 1)).cost + 1
+}
+
+simd fn positions_below(costs: [Cost], bound: Int) -> List<u32> {
+  var positions = List<u32>(), start: Size = 0
+  positions.reserve(costs.size / 4)
+  while start + 64 <= costs.size {
+    var found = masks.bitmask_x64(lane => costs[start + lane] < bound)
+    while found != 0 {
+      positions.push(u32(start + masks.first_set_bit(found)))
+      found = masks.clear_first_set_bit(found)
+    }
+
+    start += 64
+  }
+
+  for at in start..costs.size {
+    if costs[at] < bound { positions.push(u32(at)) }
+  }
+
+  positions
+}
+
+fn pick_by_cutoff(costs: [Cost], edit picks: [u32]) {
   collect(costs, find_cutoff(costs, picks.size), edit picks)
 }
 

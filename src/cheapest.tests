@@ -1,3 +1,5 @@
+import random
+
 fn picked(costs: [Cost], count: Size) -> List<u32> {
   var picks = List.filled(count, u32(0))
   pick(costs, edit picks)
@@ -29,4 +31,18 @@ test "it breaks every pattern of ties as a sort would" {
       expect picked(costs, count) == picked_by_sorting(costs, count)
     }
   }
+}
+
+test "it picks what a sort would from a long list" (seed: u16) {
+  var rng = random.new(seed)
+  spread = 1 << rng.below(40)
+  costs = List.filled_by(rng.between(60, 600), _ => Cost(rng.below(spread)))
+  count = rng.below(costs.size / 4)
+  expect picked(costs, count) == picked_by_sorting(costs, count)
+}
+
+test "a sample that's misleadingly cheap loses nothing" {
+  costs = List.filled_by(512, at => Cost(if at % sample_spacing == 0 { at } else { 9000 - at }))
+  expect positions_below(costs, estimate_bound(costs, 40)).size < 40
+  expect picked(costs, 40) == picked_by_sorting(costs, 40)
 }
