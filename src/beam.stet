@@ -22,7 +22,7 @@ pub type Beam {
   // What each branch cost in the latest step. It's only kept so that its memory is reused.
   prices: List<Cost>,
 }
-  tested claim 1 <= @guesses.size <= @limit
+  claim 1 <= @guesses.size <= @limit
 
 pub fn Beam.new(limit: Limit) -> Beam {
   Beam { limit, guesses: [Guess { state: chain.start, cost: 0 }], prices: [] }

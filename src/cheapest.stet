@@ -16,14 +16,18 @@ data Cutoff { cost: Int, ties: Int }
 // costs wins.
 pub fn pick(costs: [Cost], edit picks: [u32]) {
   require picks.size <= costs.size <= 1 << 32
-  tested claim are_cheapest(picks, costs)
+  claim are_cheapest(picks, costs)
 
-  shortlist = positions_below(costs, estimate_bound(costs, picks.size))
+  bound = estimate_bound(costs, picks.size)
+  shortlist = positions_below(costs, bound)
   if shortlist.size < picks.size {
     pick_by_cutoff(costs, edit picks)
   } else {
-    pick_by_cutoff(shortlist.map(at => costs[at]), edit picks)
+    short_costs = shortlist.map(at => costs[at])
+    pick_by_cutoff(short_costs, edit picks)
+    spec inner = picks
     for edit kept in picks { kept = shortlist[kept] }
+    proof shortlist_loses_nothing(costs, bound, shortlist, short_costs, inner, picks)
   }
 }
 
@@ -37,11 +41,23 @@ fn estimate_bound(costs: [Cost], wanted: Size) -> Int {
 }
 
 simd fn positions_below(costs: [Cost], bound: Int) -> List<u32> {
+  require costs.size <= 1 << 32
+  claim lists_all_below(result, costs, bound, costs.size)
+
   var positions = List<u32>(), start: Size = 0
   positions.reserve(costs.size / 4)
   while start + 64 <= costs.size {
+    invariant lists_all_below(positions, costs, bound, start)
+
     var found = masks.bitmask_x64(lane => costs[start + lane] < bound)
+    spec var visited = 0
     while found != 0 {
+      invariant 0 <= visited <= 64 and lists_all_below(positions, costs, bound, start + visited)
+      invariant every lane in 0..64 {
+        has_bit(found, lane) == (lane >= visited and costs[start + lane] < bound)
+      }
+
+      spec visited = masks.first_set_bit(found) + 1
       positions.push(u32(start + masks.first_set_bit(found)))
       found = masks.clear_first_set_bit(found)
     }
@@ -50,6 +66,8 @@ simd fn positions_below(costs: [Cost], bound: Int) -> List<u32> {
   }
 
   for at in start..costs.size {
+    invariant lists_all_below(positions, costs, bound, at)
+
     if costs[at] < bound { positions.push(u32(at)) }
   }
 
@@ -57,12 +75,20 @@ simd fn positions_below(costs: [Cost], bound: Int) -> List<u32> {
 }
 
 fn pick_by_cutoff(costs: [Cost], edit picks: [u32]) {
+  require picks.size <= costs.size <= 1 << 32
+  claim are_cheapest(picks, costs)
+
   collect(costs, find_cutoff(costs, picks.size), edit picks)
 }
 
 simd fn find_cutoff(costs: [Cost], wanted: Size) -> Cutoff {
+  require wanted <= costs.size
+  claim lets_in(result, costs, wanted)
+
   var low = 1 << 62, high = 0
-  for cost in costs {
+  for at, cost in costs {
+    invariant every seen in costs[..at] { low <= seen < high }
+
     low = min(low, cost)
     high = max(high, cost + 1)
   }
@@ -71,23 +97,45 @@ simd fn find_cutoff(costs: [Cost], wanted: Size) -> Cutoff {
 
   var below_low = 0
   while below_low < wanted and high - low > 1 {
+    invariant low < high and below_low == costs.count(cost => cost < low)
+    invariant below_low <= wanted < costs.count(cost => cost < high)
+
     middle = low + (high - low) / 2
     below_middle = count_below(costs, middle)
     if below_middle <= wanted { (low, below_low) = (middle, below_middle) } else { high = middle }
   }
 
+  proof count_through(costs, low)
   Cutoff { cost: low, ties: wanted - below_low }
 }
 
 inline fn count_below(costs: [Cost], bound: Int) -> Int {
+  claim result == costs.count(cost => cost < bound)
+
   var count = 0
   for cost in costs { count += Int(cost < bound) }
   count
 }
 
 fn collect(costs: [Cost], cutoff: Cutoff, edit picks: [u32]) {
+  require costs.size <= 1 << 32
+  proved require lets_in(cutoff, costs, picks.size)
+  claim are_cheapest(picks, costs)
+
   var count = 0, ties = cutoff.ties
   for at, cost in costs {
+    invariant 0 <= count <= picks.size
+    invariant lets_in(Cutoff { cost: cutoff.cost, ties }, costs[at..], picks.size - count)
+    invariant is_rising(picks[..count])
+    invariant every kept in picks[..count] { kept < at and costs[kept] <= cutoff.cost }
+    invariant every other in 0..at {
+      is_listed(picks[..count], other)
+        or costs[other] > cutoff.cost
+        or (costs[other] == cutoff.cost
+          and ties == 0
+          and every kept in picks[..count] { costs[kept] < cutoff.cost or kept < other })
+    }
+
     if count == picks.size { return }
 
     // A position that loses is overwritten, which saves a branch that can't be predicted.
@@ -99,13 +147,55 @@ fn collect(costs: [Cost], cutoff: Cutoff, edit picks: [u32]) {
 
 // Whether these are distinct positions in rising order, each of which beats all that were left out.
 pub spec fn are_cheapest(picks: [u32], costs: [Cost]) -> Bool {
-  (every kept in picks { kept < costs.size })
-    and (every later in 0..picks.size {
-      every earlier in 0..later { picks[earlier] < picks[later] }
-    })
+  is_rising(picks)
+    and (every kept in picks { kept < costs.size })
     and every other in 0..costs.size {
-      (any kept in picks { kept == other }) or every kept in picks {
+      is_listed(picks, other) or every kept in picks {
         costs[kept] < costs[other] or (costs[kept] == costs[other] and kept < other)
       }
     }
+}
+
+pub spec fn is_rising(positions: [u32]) -> Bool {
+  every later in 0..positions.size {
+    every earlier in 0..later { positions[earlier] < positions[later] }
+  }
+}
+
+pub spec fn is_listed(positions: [u32], position: Int) -> Bool {
+  any at in 0..positions.size { positions[at] == position }
+}
+
+spec fn lets_in(cutoff: Cutoff, costs: [Cost], wanted: Int) -> Bool {
+  costs.count(cost => cost < cutoff.cost) + cutoff.ties == wanted
+    and 0 <= cutoff.ties <= costs.count(cost => cost == cutoff.cost)
+}
+
+// Whether these are just the positions before `end` whose costs are below the bound, in order.
+spec fn lists_all_below(positions: [u32], costs: [Cost], bound: Int, end: Int) -> Bool {
+  end <= costs.size
+    and is_rising(positions)
+    and (every at in positions { at < end and costs[at] < bound })
+    and every at in 0..end { costs[at] >= bound or is_listed(positions, at) }
+}
+
+proof fn count_through(costs: [Cost], last: Int) {
+  claim costs.count(cost => cost < last + 1)
+    == costs.count(cost => cost < last) + costs.count(cost => cost == last)
+}
+
+proof fn shortlist_loses_nothing(
+  costs: [Cost],
+  bound: Int,
+  shortlist: [u32],
+  short_costs: [Cost],
+  inner: [u32],
+  picks: [u32],
+) {
+  require lists_all_below(shortlist, costs, bound, costs.size)
+  require short_costs.size == shortlist.size,
+    every at, position in shortlist { short_costs[at] == costs[position] }
+  require are_cheapest(inner, short_costs)
+  require picks.size == inner.size, every at, kept in picks { kept == shortlist[inner[at]] }
+  claim are_cheapest(picks, costs)
 }
