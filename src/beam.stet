@@ -23,13 +23,24 @@ pub type Beam {
   prices: List<Cost>,
 }
   claim 1 <= @guesses.size <= @limit
+  claim @prices.size <= chunk_values * @guesses.size
 
 pub fn Beam.new(limit: Limit) -> Beam {
+  claim result.limit == limit
+
   Beam { limit, guesses: [Guess { state: chain.start, cost: 0 }], prices: [] }
 }
 
 // Takes one step, given all that was heard of it. Returns the branch that led to each new guess.
 pub fn Beam.advance(edit self, samples: [Sample]) -> List<Branch> {
+  claim @limit == old @limit
+  claim @guesses.size == result.size and result.size == min(@limit, 16 * old @guesses.size)
+  claim are_prices(@prices, old @guesses, samples) and cheapest.are_cheapest(result, @prices)
+  claim every at, branch in result {
+    @guesses[at].cost == @prices[branch]
+      and @guesses[at].state == chain.advance((old @guesses)[branch / 16].state, Chunk(branch % 16))
+  }
+
   @prices.grow_to(chunk_values * @guesses.size, 0)
   price_branches(@guesses, samples, edit @prices)
 
@@ -48,31 +59,111 @@ pub fn parent_of(branch: Branch) -> Int { branch / chunk_values }
 pub fn chunk_of(branch: Branch) -> Chunk { Chunk(branch % chunk_values) }
 
 // A squared distance is heard^2 + sent * (sent - 2 * heard). The first term is the same for every
-// branch. The second is under 2^24, so this many of them can be summed in 32-bit lanes.
+// branch. The second, the cross term, is under 2^24, so this many of them can be summed in 32-bit
+// lanes.
 const batch_size = 128
 
 // Sets each branch's price to its guess's cost, plus the squared distance from its levels to the
 // samples. The 16 branches of a guess run side by side, one in each lane.
 simd fn price_branches(guesses: [Guess], samples: [Sample], edit prices: [Cost]) {
   require prices.size == chunk_values * guesses.size
+  claim are_prices(prices, guesses, samples)
 
   energy = samples.sum(sample => Int(sample.level) * sample.level)
   for parent, guess in guesses {
-    var states = [State(0); chunk_values], totals = [guess.cost + energy; chunk_values]
+    invariant every branch in 0..16 * parent { prices[branch] == price(guesses, branch, samples) }
+
+    var states = [State(0); chunk_values]
     for lane in 0..chunk_values { states[lane] = chain.advance(guess.state, Chunk(lane)) }
-
-    for batch in samples.chunks(batch_size) {
-      var sums = [i32(0); chunk_values]
-      for sample in batch {
-        for lane in 0..chunk_values {
-          sent = chain.level(states[lane], sample.key)
-          sums[lane] += sent * (sent - 2 * i32(sample.level))
-        }
-      }
-
-      for lane in 0..chunk_values { totals[lane] += sums[lane] }
+    totals = add_cross_terms(guess.cost + energy, states, samples)
+    prove every lane in 0..16 { totals[lane] == guess.cost + distance(states[lane], samples) } by {
+      expand_squares(states[lane], samples)
     }
 
     for lane in 0..chunk_values { prices[chunk_values * parent + lane] = totals[lane] }
   }
+}
+
+inline fn add_cross_terms(
+  base: Int,
+  states: [State; chunk_values],
+  samples: [Sample],
+) -> [Int; chunk_values] {
+  claim every lane in 0..16 { result[lane] == base + cross_terms(states[lane], samples) }
+
+  var totals = [base; chunk_values], start: Size = 0
+  while start < samples.size {
+    invariant start <= samples.size
+    invariant every lane in 0..16 {
+      totals[lane] == base + cross_terms(states[lane], samples[..start])
+    }
+
+    end = min(start + batch_size, samples.size)
+    sums = sum_batch(states, samples[start..end])
+    for lane in 0..chunk_values { totals[lane] += sums[lane] }
+    prove every lane in 0..16 {
+      totals[lane] == base + cross_terms(states[lane], samples[..end])
+    } by {
+      join_batches(states[lane], samples, start, end)
+    }
+
+    start = end
+  }
+
+  totals
+}
+
+inline fn sum_batch(states: [State; chunk_values], batch: [Sample]) -> [i32; chunk_values] {
+  require batch.size <= batch_size
+  claim every lane in 0..16 { result[lane] == cross_terms(states[lane], batch) }
+
+  var sums = [i32(0); chunk_values]
+  for at, sample in batch {
+    invariant every lane in 0..16 { sums[lane] == cross_terms(states[lane], batch[..at]) }
+
+    for lane in 0..chunk_values {
+      sent = chain.level(states[lane], sample.key)
+      sums[lane] += sent * (sent - 2 * i32(sample.level))
+    }
+  }
+
+  sums
+}
+
+// Whether these are the prices of all the branches of these guesses.
+pub spec fn are_prices(prices: [Cost], guesses: [Guess], samples: [Sample]) -> Bool {
+  prices.size == 16 * guesses.size
+    and every branch in 0..prices.size { prices[branch] == price(guesses, branch, samples) }
+}
+
+spec fn price(guesses: [Guess], branch: Int, samples: [Sample]) -> Int {
+  require 0 <= branch < 16 * guesses.size
+
+  parent = guesses[branch / 16]
+  parent.cost + distance(chain.advance(parent.state, Chunk(branch % 16)), samples)
+}
+
+spec fn distance(state: State, samples: [Sample]) -> Int {
+  samples.sum(sample => {
+    gap = sample.level - chain.level(state, sample.key)
+    gap * gap
+  })
+}
+
+spec fn cross_terms(state: State, samples: [Sample]) -> Int {
+  samples.sum(sample => {
+    sent = chain.level(state, sample.key)
+    sent * (sent - 2 * sample.level)
+  })
+}
+
+proof fn expand_squares(state: State, samples: [Sample]) {
+  claim distance(state, samples)
+    == samples.sum(sample => Int(sample.level) * sample.level) + cross_terms(state, samples)
+}
+
+proof fn join_batches(state: State, samples: [Sample], start: Int, end: Int) {
+  require 0 <= start <= end <= samples.size
+  claim cross_terms(state, samples[..end])
+    == cross_terms(state, samples[..start]) + cross_terms(state, samples[start..end])
 }
