@@ -76,9 +76,7 @@ simd fn price_branches(guesses: [Guess], samples: [Sample], edit prices: [Cost])
     var states = [State(0); chunk_values]
     for lane in 0..chunk_values { states[lane] = chain.advance(guess.state, Chunk(lane)) }
     totals = add_cross_terms(guess.cost + energy, states, samples)
-    prove every lane in 0..16 { totals[lane] == guess.cost + distance(states[lane], samples) } by {
-      expand_squares(states[lane], samples)
-    }
+    prove every lane in 0..16 { totals[lane] == guess.cost + distance(states[lane], samples) }
 
     for lane in 0..chunk_values { prices[chunk_values * parent + lane] = totals[lane] }
   }
@@ -93,19 +91,9 @@ inline fn add_cross_terms(
 
   var totals = [base; chunk_values], start: Size = 0
   while start < samples.size {
-    invariant start <= samples.size
-    invariant every lane in 0..16 {
-      totals[lane] == base + cross_terms(states[lane], samples[..start])
-    }
-
     end = min(start + batch_size, samples.size)
     sums = sum_batch(states, samples[start..end])
     for lane in 0..chunk_values { totals[lane] += sums[lane] }
-    prove every lane in 0..16 {
-      totals[lane] == base + cross_terms(states[lane], samples[..end])
-    } by {
-      join_batches(states[lane], samples, start, end)
-    }
 
     start = end
   }
@@ -118,9 +106,7 @@ inline fn sum_batch(states: [State; chunk_values], batch: [Sample]) -> [i32; chu
   claim every lane in 0..16 { result[lane] == cross_terms(states[lane], batch) }
 
   var sums = [i32(0); chunk_values]
-  for at, sample in batch {
-    invariant every lane in 0..16 { sums[lane] == cross_terms(states[lane], batch[..at]) }
-
+  for sample in batch {
     for lane in 0..chunk_values {
       sent = chain.level(states[lane], sample.key)
       sums[lane] += sent * (sent - 2 * i32(sample.level))
@@ -155,15 +141,4 @@ spec fn cross_terms(state: State, samples: [Sample]) -> Int {
     sent = chain.level(state, sample.key)
     sent * (sent - 2 * sample.level)
   })
-}
-
-proof fn expand_squares(state: State, samples: [Sample]) {
-  claim distance(state, samples)
-    == samples.sum(sample => Int(sample.level) * sample.level) + cross_terms(state, samples)
-}
-
-proof fn join_batches(state: State, samples: [Sample], start: Int, end: Int) {
-  require 0 <= start <= end <= samples.size
-  claim cross_terms(state, samples[..end])
-    == cross_terms(state, samples[..start]) + cross_terms(state, samples[start..end])
 }

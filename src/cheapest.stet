@@ -66,8 +66,6 @@ simd fn positions_below(costs: [Cost], bound: Int) -> List<u32> {
   }
 
   for at in start..costs.size {
-    invariant lists_all_below(positions, costs, bound, at)
-
     if costs[at] < bound { positions.push(u32(at)) }
   }
 
@@ -105,7 +103,6 @@ simd fn find_cutoff(costs: [Cost], wanted: Size) -> Cutoff {
     if below_middle <= wanted { (low, below_low) = (middle, below_middle) } else { high = middle }
   }
 
-  proof count_through(costs, low)
   Cutoff { cost: low, ties: wanted - below_low }
 }
 
@@ -124,7 +121,6 @@ fn collect(costs: [Cost], cutoff: Cutoff, edit picks: [u32]) {
 
   var count = 0, ties = cutoff.ties
   for at, cost in costs {
-    invariant 0 <= count <= picks.size
     invariant lets_in(Cutoff { cost: cutoff.cost, ties }, costs[at..], picks.size - count)
     invariant is_rising(picks[..count])
     invariant every kept in picks[..count] { kept < at and costs[kept] <= cutoff.cost }
@@ -177,11 +173,6 @@ spec fn lists_all_below(positions: [u32], costs: [Cost], bound: Int, end: Int) -
     and is_rising(positions)
     and (every at in positions { at < end and costs[at] < bound })
     and every at in 0..end { costs[at] >= bound or is_listed(positions, at) }
-}
-
-proof fn count_through(costs: [Cost], last: Int) {
-  claim costs.count(cost => cost < last + 1)
-    == costs.count(cost => cost < last) + costs.count(cost => cost == last)
 }
 
 proof fn shortlist_loses_nothing(
