@@ -1,3 +1,5 @@
+import random
+
 test "levels are the same however they're split into bursts" (
   message: List<u8>,
   from: u64,
@@ -80,4 +82,18 @@ test "any bursts at all are taken in" (bursts: List<(Position, List<Level>)>) {
   for (from, levels) in bursts { receiver.receive(from, levels) }
   expect receiver.levels_heard == bursts.sum(burst => burst.1.size)
   expect receiver.decode() is :needs_more(_)
+}
+
+test "a burst of interference is outweighed by sending more" {
+  var receiver = Receiver(6, limit: 16)
+  receiver.receive(0, Sender("geyser").levels(0, 40))
+  receiver.receive(40, List.filled(20, Level(500)))
+  receiver.receive(60, Sender("boiler").levels(60, 800))
+  expect receiver.decode() == delivery_of("boiler")
+}
+
+test "noise alone isn't taken for a message" (seed: u16) {
+  var rng = random.new(seed), receiver = Receiver(2)
+  receiver.receive(0, List.filled_by(30, _ => Level(rng.between(-200, 200))))
+  expect receiver.decode() == :needs_more(Request { from: 30, count: 2 })
 }
