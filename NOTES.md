@@ -12,3 +12,11 @@
 4. I'm never given a message whose checksum fails.
 5. My message gets through if I keep sending, and it takes fewer levels when the signal is clearer.
 6. Nothing that comes over the air crashes the receiver, however loud, late or repeated it is.
+
+## Other rules
+- A receiver doesn't try to decode until it has one level for each byte of the message and its checksum. It first asks for that many, and after that for a sixteenth of what it has heard, rounded up.
+- A request starts after the furthest level that has arrived, and doesn't go back for gaps, since a new level is as good as a lost one.
+- A level that arrives twice counts as two samples, so don't pass in the same reception twice.
+- Positions wrap around after 2^64, and the furthest is judged the short way round.
+- If several of the final guesses pass the checksum, the cheapest is delivered.
+- A message may be empty. The limit on guesses runs from 1 to 2^28, as branches are numbered in 32 bits.

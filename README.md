@@ -1,3 +1,86 @@
 # spinal
 
-A spinal code for Stet. It turns a message into an endless supply of signal levels, so that each message takes only as long as conditions require.
+A spinal code for Stet. It turns a message into an endless supply of signal levels, so that each message takes only as long as conditions require. Neither end needs to know how good the signal is.
+
+The sender feeds the message and its checksum through a chain of hashes, four bits at a time, and every state of the chain generates levels. The receiver replays the chain, and keeps the few guesses whose levels are nearest to what it heard. It delivers one whose checksum passes, or else asks for more.
+
+## Using it
+
+Add the package with `stet add DIR radio/spinal`, where DIR is this folder.
+
+```stet
+import radio/spinal { Receiver, Sender }
+
+fn main() {
+  message = "Bring 22 mm fittings"
+  sender = Sender(message)
+  var receiver = Receiver(message.size)
+  while receiver.levels_heard < 10_000 {  // When to give up is your choice.
+    match receiver.decode() {
+      :delivered(bytes) => {
+        Console.print("{bytes.utf8_lossy()}, in {receiver.levels_heard} levels")
+        return
+      }
+      :needs_more(request) => {
+        levels = sender.levels(request.from, request.count)
+        receiver.receive(request.from, levels)  // Your radio goes between these two lines.
+      }
+    }
+  }
+
+  Console.print("out of range")
+}
+```
+
+| Call | What it does |
+|-|-|
+| `Sender(message)` | Runs any bytes through the chain. |
+| `sender.levels(from, count)` | Returns levels from any position in the stream, each from -128 to 127. `level(position)` returns one. |
+| `Receiver(message_size, limit: 256)` | Starts on one message, and holds at most `limit` guesses. |
+| `receiver.receive(from, levels)` | Takes in a burst of i16s. Bursts may be lost, out of order or sent again. |
+| `receiver.decode()` | Returns `:delivered(bytes)` or `:needs_more(request)`. |
+
+Your link has three jobs:
+- Carry the message's size and each burst's position. Check a size before you use it, since decoding takes about `8 * limit` bytes of memory for each byte of the message.
+- Scale what's heard back to the sender's range, as a gain control does.
+- Leave out samples that a spark has swamped. Distances are squared, so one sample that's far louder than the usual noise can take hundreds of passes to outweigh.
+
+The demo sends a job to a plumber through simulated noise. It takes 104 levels in the street, and 2,154 in the basement.
+
+    stet build demo/main.stet -o tmp/demo && tmp/demo
+
+## Rate and speed
+
+These are means for 32-byte messages with 256 guesses, in Gaussian noise, on one server core with AVX-512. The checksum's bits aren't counted as carried. The sender makes 200 million levels a second.
+
+| Signal to noise | Bits a level | Shannon's limit | Last `decode` | All of a message's `decode`s |
+|-:|-:|-:|-:|-:|
+| 25 dB | 3.40 | 4.15 | 0.4 ms | 4 ms |
+| 15 dB | 1.95 | 2.51 | 0.4 ms | 8 ms |
+| 5 dB | 0.79 | 1.03 | 0.5 ms | 14 ms |
+| -5 dB | 0.14 | 0.20 | 1.0 ms | 35 ms |
+
+    stet build bench/main.stet -o tmp/bench && tmp/bench
+
+Time grows with the size and the limit. At 15 dB, 1,500 bytes take 0.4 s in all, and 64 KiB take 42 s and 140 MB, so cut long data into packets.
+
+## On the air
+
+A frame is the message and its CRC-32C (src/frame.stet). Each half byte gives a 32-bit state, and each state gives one level in each *pass* (src/chain.stet). A pass visits the states in a scattered order (src/schedule.stet). None of this is secret or signed, so anyone can read or forge a message.
+
+## What's proved
+
+These hold for every call that returns.
+- The decoder's beam never holds more guesses than its limit, and drops none while it has room.
+- At each step, a guess costs its parent's cost plus the exact squared distance to that step's samples. No guess that's dropped is cheaper than one that's kept. A tie goes to the earlier parent, and then to the lower four bits.
+- A sender's level depends only on its position, so sending more never changes what was sent. Every position has a level from -128 to 127, and working it out can't panic or allocate.
+- A receiver that doesn't deliver asks for at least one more level.
+
+The checksum is checked on every delivery, and it's proved that `decode` delivers only the message of a frame that passes. A wrong guess can still pass by chance, about `limit` times in 2^32 attempts.
+
+## What's only tested
+
+- That the receiver files each level under the right step, gives the beam your limit, and reads the final guesses back and tries them all. Both ends are compared with a slow, plain model, attempt by attempt. That it tries the cheapest first isn't tested, since that only shows when two guesses pass.
+- That messages get through noise, loss and interference, and take fewer levels when the signal is clearer.
+- That a pass visits every state, and that the hashes mix well.
+- That nothing a receiver hears makes it panic. Some of its indexes and sums are checked at run time. A cost could overflow, and panic, after some 4 billion of the loudest samples.
