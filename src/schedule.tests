@@ -18,6 +18,21 @@ test "an eighth of a pass reaches every quarter of the message" {
   expect Set.of(visited.map(step => step / 34)).size == 4
 }
 
+type Steps = Int where 1 <= it <= 1000
+
+// Any loss that repeats, and lets something through, leaves one such series of positions. Periods
+// that are close to a whole number of passes are the likeliest to keep meeting the same steps.
+test "one level in every period reaches every step" (
+  steps: Steps,
+  passes: u16,
+  extra: u8,
+  first: Position,
+) {
+  (schedule, period) = (Schedule(steps), max(1, passes * steps + extra))
+  visited = List.filled_by(32 * steps, turn => schedule.slot(first +% u64(turn * period)).step)
+  expect Set.of(visited).size == steps
+}
+
 test is_before {
   3, 4               => true
   4, 4               => false

@@ -28,3 +28,18 @@ test "a handset that hears half of each pass gets its message through noise" {
   outcome = listening.decode_after(1152, burst_pipe, decibels: 15, seed: each(0..3))
   expect outcome == :delivered(burst_pipe)
 }
+
+type ShortMessage = List<u8> where it.size <= 24
+type Burst = Int where 1 <= it <= 64
+
+// A single guess can't bridge a gap, so this only passes if the whole message is heard well.
+test "no regular loss shuts a message out" (
+  message: ShortMessage,
+  burst: Burst,
+  asleep: u16,
+  first: u64,
+) {
+  listening = Listening { burst, period: burst + asleep, first }
+  outcome = listening.decode_after(64 * (message.size + 4), message, limit: 1)
+  expect outcome == :delivered(message)
+}
