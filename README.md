@@ -45,7 +45,7 @@ Your link has three jobs:
 - Scale what's heard back to the sender's range, as a gain control does.
 - Leave out samples that a spark has swamped. Distances are squared, so one sample that's far louder than the usual noise can take hundreds of passes to outweigh.
 
-The demo sends a job to a plumber through simulated noise. It takes 104 levels in the street, and 2,154 in the basement.
+The demo sends a job to a plumber through simulated noise. It takes 104 levels in the street, and 2,920 in the basement.
 
     stet build demo/main.stet -o tmp/demo && tmp/demo
 
@@ -55,8 +55,8 @@ These are means for 32-byte messages with 256 guesses, in Gaussian noise, on one
 
 | Signal to noise | Bits a level | Shannon's limit | Last `decode` | All of a message's `decode`s |
 |-:|-:|-:|-:|-:|
-| 25 dB | 3.40 | 4.15 | 0.4 ms | 4 ms |
-| 15 dB | 1.95 | 2.51 | 0.4 ms | 8 ms |
+| 25 dB | 3.37 | 4.15 | 0.4 ms | 4 ms |
+| 15 dB | 1.94 | 2.51 | 0.4 ms | 8 ms |
 | 5 dB | 0.79 | 1.03 | 0.5 ms | 14 ms |
 | -5 dB | 0.14 | 0.20 | 1.0 ms | 35 ms |
 
@@ -66,7 +66,7 @@ Time grows with the size and the limit. At 15 dB, 1,500 bytes take 0.4 s in all,
 
 ## On the air
 
-A frame is the message and its CRC-32C (src/frame.stet). Each half byte gives a 32-bit state, and each state gives one level in each *pass* (src/chain.stet). A pass visits the states in a scattered order (src/schedule.stet). None of this is secret or signed, so anyone can read or forge a message.
+A frame is the message and its CRC-32C (src/frame.stet). Each half byte gives a 32-bit state, and each state gives one level in each *pass* (src/chain.stet). A pass visits the states in a scattered order, and a hash of its number picks where it starts (src/schedule.stet). None of this is secret or signed, so anyone can read or forge a message.
 
 ## What's proved
 

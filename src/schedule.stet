@@ -1,8 +1,13 @@
 // The order in which levels go on the air.
 //
 // A pass takes one level from each step of the chain. It doesn't take them in order, but hops
-// about 0.618 of the way round each time. That spreads any run of levels along the whole message,
-// so part of a pass helps everywhere, and a fade doesn't wipe out neighboring steps.
+// about 0.618 of the way round each time. That spreads any run of its levels along the whole
+// message, so part of a pass helps everywhere, and a fade doesn't wipe out neighboring steps.
+//
+// Each pass joins that round at a point that's picked by a hash of its number. If the starting
+// points had a pattern, loss that repeated in time with it would take the same steps forever.
+
+import splitmix
 
 // A level's place in the endless stream. Like a sequence number, it wraps around.
 pub type Position = u64
@@ -10,7 +15,7 @@ pub type Position = u64
 // Compares two positions the short way round.
 pub fn is_before(position: Position, other: Position) -> Bool { position -% other >= 1 << 63 }
 
-pub type Schedule { pub readonly steps: Int, hop: Int } where steps >= 1 and hop >= 0
+pub type Schedule { pub readonly steps: Size, hop: Int } where steps >= 1 and hop >= 0
 
 // Which step of the chain a level comes from, and in which pass.
 pub data Slot { step: Int, pass: u64 }
@@ -28,6 +33,8 @@ pub fn Schedule.new(steps: Size) -> Schedule {
 pub fn Schedule.slot(self, position: Position) -> Slot {
   claim 0 <= result.step < @steps
 
-  hops = Int(position % u64(@steps))
-  Slot { step: Int(i128(hops) * @hop % @steps), pass: position / u64(@steps) }
+  pass = position / u64(@steps)
+  start = splitmix.mix(pass).mul_high(u64(@steps))  // This scales the hash to 0..steps.
+  hops = Int(start + position % u64(@steps))
+  Slot { step: Int(i128(hops) * @hop % @steps), pass }
 }

@@ -26,7 +26,8 @@ fn plain_chunks(message: [u8]) -> List<u8> {
 fn plain_step(position: Int, steps: Int) -> Int {
   var hop = steps * 618_034 / 1_000_000
   while hop.gcd(steps) != 1 { hop -= 1 }
-  position * hop % steps
+  start = Int((i128(splitmix.mix(u64(position / steps))) * steps) >> 64)
+  (start + position) * hop % steps
 }
 
 data PlainGuess { cost: Int, chunks: List<u8> }
