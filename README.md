@@ -49,6 +49,22 @@ The demo sends a job to a plumber through simulated noise. It takes 104 levels i
 
     stet build demo/main.stet -o tmp/demo && tmp/demo
 
+## Listening in time slots
+
+A handset may sleep while the sender streams. Loss that repeats regularly can delay a message of any size, but doesn't shut it out.
+
+With no noise and the default limit, a message is delivered once `16 * (size + 4)` levels have been heard, for every combination of:
+- a size from 0 to 128 bytes
+- bursts of 1, 8, 16, 32, 36 or 64 levels
+- one burst heard in every 2, 3 or 4, starting with any of the first 2, 3 or 4 in the stream
+
+That's tested with one random message for each combination (checks/listening.stet), and isn't proved. So that it doesn't rest on a lucky message, the check also makes sure that no two neighboring states go unheard.
+
+The promise stops here:
+- For other sizes, patterns and limits, for a handset that joins later, or with noise, no count is promised, so keep sending. Other periods and starting points are only sampled by the tests.
+- The sender has to move on to new positions. A request stays the same until something more arrives, so sending just that again won't help if those positions are always lost.
+- The order of the levels is no secret, so a jammer that follows it can still shut a message out.
+
 ## Rate and speed
 
 These are means for 32-byte messages with 256 guesses, in Gaussian noise, on one server core with AVX-512. The checksum's bits aren't counted as carried. The sender makes 200 million levels a second.
@@ -62,7 +78,7 @@ These are means for 32-byte messages with 256 guesses, in Gaussian noise, on one
 
     stet build bench/main.stet -o tmp/bench && tmp/bench
 
-Time grows with the size and the limit. At 15 dB, 1,500 bytes take 0.4 s in all, and 64 KiB take 42 s and 140 MB, so cut long data into packets.
+Time grows with the size and the limit. At 15 dB, 1,500 bytes take 0.4 s in all, and 64 KiB take 140 MB and from 40 to 150 s, depending on the machine, so cut long data into packets.
 
 ## On the air
 
@@ -71,16 +87,17 @@ A frame is the message and its CRC-32C (src/frame.stet). Each half byte gives a 
 ## What's proved
 
 These hold for every call that returns.
-- The decoder's beam never holds more guesses than its limit, and drops none while it has room.
+- The decoder's beam never holds more guesses than its limit, and drops none while it has room. The scratch prices of each guess's 16 branches don't count as guesses.
 - At each step, a guess costs its parent's cost plus the exact squared distance to that step's samples. No guess that's dropped is cheaper than one that's kept. A tie goes to the earlier parent, and then to the lower four bits.
 - A sender's level depends only on its position, so sending more never changes what was sent. Every position has a level from -128 to 127, and working it out can't panic or allocate.
 - A receiver that doesn't deliver asks for at least one more level.
 
-The checksum is checked on every delivery, and it's proved that `decode` delivers only the message of a frame that passes. A wrong guess can still pass by chance, about `limit` times in 2^32 attempts.
+The checksum is checked on every delivery, and it's proved that `decode` delivers only the message of a frame that passes. A wrong guess can still pass by chance, about `limit` times in 2^32 attempts, which is once in 17 million at the default limit.
 
 ## What's only tested
 
 - That the receiver files each level under the right step, gives the beam your limit, and reads the final guesses back and tries them all. Both ends are compared with a slow, plain model, attempt by attempt. That it tries the cheapest first isn't tested, since that only shows when two guesses pass.
-- That messages get through noise, loss and interference, and take fewer levels when the signal is clearer.
-- That a pass visits every state, and that the hashes mix well.
+- That messages get through noise, interference and loss, whether random or regular, and take fewer levels when the signal is clearer.
+- That with nothing lost, 32-byte messages average at least 3.23 bits a level at 25 dB, 1.85 at 15 dB and 0.75 at 5 dB (checks/rate.stet).
+- That a pass visits every state, that evenly spaced positions do too, and that the hashes mix well.
 - That nothing a receiver hears makes it panic. Some of its indexes and sums are checked at run time. A cost could overflow, and panic, after some 4 billion of the loudest samples.
