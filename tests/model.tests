@@ -1,7 +1,7 @@
 // A slow, plain spinal code to compare the package with. It holds each guess as a whole list of
 // chunks, and sorts them all. It calls none of the package's code.
 import crc
-import spinal { Level, Receiver, Sender }
+import spinal { GuessLimit, Level, Receiver, Sender }
 import splitmix
 
 import /demo/air { Air }
@@ -32,27 +32,50 @@ fn plain_step(position: Int, steps: Int) -> Int {
 
 data PlainGuess { cost: Int, chunks: List<u8> }
 
-fn plain_decode(size: Size, limit: Size, heard: [Level]) -> List<u8>? {
-  if heard.size < size + 4 { return none }
+// Returns the message of each final guess whose checksum passes, best first. `heard` has each level
+// with its position.
+fn plain_decode(size: Size, limit: Size, heard: [(Int, Level)]) -> List<List<u8>> {
+  if heard.size < size + 4 { return [] }
   steps = 2 * (size + 4)
   var guesses: List<PlainGuess> = [PlainGuess { cost: 0, chunks: [] }]
   for step in 0..steps {
-    positions = List.filled_by(heard.size, at => at).filter(at => plain_step(at, steps) == step)
+    samples = heard.filter(((at, _)) => plain_step(at, steps) == step)
     longer = guesses.flat_map(guess => List.filled_by(16, chunk => {
       chunks = guess.chunks + [u8(chunk)]
-      distance = positions.sum(at => (heard[at] - plain_level(chunks, at / steps)).pow(2))
+      distance = samples.sum(((at, level)) => (level - plain_level(chunks, at / steps)).pow(2))
       PlainGuess { cost: guess.cost + distance, chunks }
     }))
 
     guesses = longer.sorted_by(guess => (guess.cost, guess.chunks[..])).first_items(limit)
   }
 
-  for guess in guesses {
+  guesses.filter_map(guess => {
     message = List.filled_by(size, at => 16 * guess.chunks[2 * at] + guess.chunks[2 * at + 1])
-    if plain_chunks(message) == guess.chunks { return message }
+    if plain_chunks(message) == guess.chunks { message } else { none }
+  })
+}
+
+// A receiver and the plain one, which hear the same bursts.
+type Pair { size: Size, limit: Size, receiver: Receiver, heard: List<(Int, Level)> = [] }
+
+fn Pair.new(size: Size, limit: GuessLimit) -> Pair {
+  Pair { size, limit, receiver: Receiver(size, limit) }
+}
+
+fn Pair.receive(edit self, from: Int, levels: [Level]) {
+  @receiver.receive(u64(from), levels)
+  for offset, level in levels { @heard.push((from + offset, level)) }
+}
+
+// Returns the messages that the plain one holds, and expects the receiver to deliver the best.
+fn Pair.decode(self) -> List<List<u8>> {
+  passing = plain_decode(@size, @limit, @heard)
+  match passing.first() {
+    some(best) => expect @receiver.decode() == :delivered(best)
+    none => expect @receiver.decode() is :needs_more(_)
   }
 
-  none
+  passing
 }
 
 type ShortMessage = List<u8> where it.size <= 5
@@ -66,17 +89,14 @@ test "the sender agrees with the plain one" (message: List<u8>, position: u32) {
 }
 
 // Compares every attempt of a transfer, so it covers those that only just fail or pass.
-fn compare_transfer(message: [u8], limit: spinal.GuessLimit, take link: Air) {
-  var receiver = Receiver(message.size, limit), heard = List<Level>()
-  while receiver.decode() is :needs_more(request) {
-    expect plain_decode(message.size, limit, heard) is none
-    burst = link.carry(Sender(message).levels(request.from, request.count))
-    receiver.receive(request.from, burst)
-    heard.extend(burst)
+fn compare_transfer(message: [u8], limit: GuessLimit, take link: Air) {
+  var pair = Pair(message.size, limit)
+  while pair.receiver.decode() is :needs_more(request) {
+    expect pair.decode().is_empty()
+    pair.receive(Int(request.from), link.carry(Sender(message).levels(request.from, request.count)))
   }
 
-  expect receiver.decode() == :delivered(message)
-  expect plain_decode(message.size, limit, heard) is some(bytes) and bytes == message
+  expect pair.decode().first() is some(bytes) and bytes == message
 }
 
 test "the receiver delivers exactly when the plain one does" (
@@ -89,3 +109,36 @@ test "the receiver delivers exactly when the plain one does" (
 }
 
 test "they agree with 256 guesses too" { compare_transfer("tap", 256, Air(each(8, 20), 1)) }
+
+// So few levels leave many steps unheard, and then ties decide which guesses are kept.
+test "they agree on scattered bursts, in any order" (
+  message: [u8; 2],
+  limit: SmallLimit,
+  starts: [u16; 8],
+) {
+  var pair = Pair(message.size, limit)
+  for from in starts {
+    pair.receive(from, Sender(message).levels(from, 3))
+    _ = pair.decode()
+  }
+}
+
+// Each message is then exactly as far from what was heard as the other.
+fn hearing_both(one: [u8], other: [u8]) -> Pair {
+  var pair = Pair(one.size, 64)
+  for message in [one, other] { pair.receive(0, Sender(message).levels(0, 280)) }
+  pair
+}
+
+test "of two messages that pass and cost the same, the first in dictionary order is delivered" {
+  (first, second) = each(("tap", "van"), ("tap", "tar"), ("az!", "ba!"))
+  pair = each(hearing_both(first, second), hearing_both(second, first))
+  expect pair.decode() == [first.bytes, second.bytes]
+}
+
+test "of two messages that pass, the cheaper is delivered" {
+  (nearer, further) = each(("tap", "van"), ("van", "tap"), ("tap", "tar"), ("tar", "tap"))
+  var pair = hearing_both(nearer, further)
+  pair.receive(280, Sender(nearer).levels(280, 7))
+  expect pair.decode() == [nearer.bytes, further.bytes]
+}
