@@ -7,6 +7,8 @@
 // Each pass joins that round at a point that's picked by a hash of its number. If the starting
 // points had a pattern, loss that repeated in time with it would take the same steps forever.
 
+part proofs/schedule
+
 import splitmix
 
 // A level's place in the endless stream. Like a sequence number, it wraps around.
@@ -16,6 +18,7 @@ pub type Position = u64
 pub fn is_before(position: Position, other: Position) -> Bool { position -% other >= 1 << 63 }
 
 pub type Schedule { pub readonly steps: Size, hop: Int } where steps >= 1 and hop >= 0
+  claim @hop.gcd(@steps) == 1
 
 // Which step of the chain a level comes from, and in which pass.
 pub data Slot { step: Int, pass: u64 }
@@ -23,6 +26,8 @@ pub data Slot { step: Int, pass: u64 }
 pub fn Schedule.new(steps: Size) -> Schedule {
   require steps >= 1
   claim result.steps == steps
+  claim never panics
+  claim terminates
 
   // A hop that shared a factor with the number of steps would miss some of them.
   var hop = Int(i128(steps) * 618_034 / 1_000_000)
@@ -32,6 +37,8 @@ pub fn Schedule.new(steps: Size) -> Schedule {
 
 pub fn Schedule.slot(self, position: Position) -> Slot {
   claim 0 <= result.step < @steps
+  claim result.pass == position / @steps
+  claim never panics
 
   pass = position / u64(@steps)
   start = splitmix.mix(pass).mul_high(u64(@steps))  // This scales the hash to 0..steps.

@@ -1,0 +1,66 @@
+// Why a pass visits every step once, however many steps there are.
+part of schedule
+
+pub proof fn pass_repeats_no_step(schedule: Schedule, earlier: Position, later: Position) {
+  require earlier < later, earlier / schedule.steps == later / schedule.steps
+  claim schedule.slot(earlier).step != schedule.slot(later).step
+
+  steps = schedule.steps
+  start = Int(splitmix.mix(earlier / u64(steps)).mul_high(u64(steps)))
+  hops_land_apart(schedule.hop, steps, start + Int(earlier) % steps, start + Int(later) % steps)
+}
+
+// The last pass before the positions wrap around may be cut short.
+pub proof fn pass_visits_every_step(schedule: Schedule, first: Position) {
+  require first % schedule.steps == 0, first + schedule.steps <= 1 << 64
+  claim every step in 0..schedule.steps {
+    any offset in 0..schedule.steps { schedule.slot(u64(first + offset)).step == step }
+  }
+
+  steps = schedule.steps
+  visited = range_list(0, steps).map(offset => schedule.slot(u64(first + offset)).step)
+  prove every offset in 0..steps { (first + offset) / steps == first / steps } by {
+    index_splits(first / steps, offset, steps)
+  }
+
+  prove every later in 0..steps {
+    every earlier in 0..later { visited[earlier] != visited[later] }
+  } by {
+    pass_repeats_no_step(schedule, u64(first + earlier), u64(first + later))
+  }
+
+  pigeonhole_in_range(visited, step => step, 0, steps)
+}
+
+proof fn hops_land_apart(hop: Int, steps: Int, fewer: Int, more: Int) {
+  require hop >= 0, steps >= 1, share_no_factor(hop, steps)
+  require 0 <= fewer < more < fewer + steps
+  claim fewer * hop % steps != more * hop % steps
+
+  no_short_round(hop, steps, more - fewer, more * hop / steps - fewer * hop / steps)
+}
+
+// Fewer hops than there are steps never make a whole number of laps. This is Euclid's descent: if
+// `hops` did, so would `steps % hops`, until one of them divided `steps` and showed a shared
+// factor.
+proof fn no_short_round(hop: Int, steps: Int, hops: Int, laps: Int) {
+  require hop >= 0, 0 < hops < steps, share_no_factor(hop, steps)
+  decreases hops
+  claim hops * hop != laps * steps
+
+  times = steps / hops
+  if hops * hop == laps * steps {
+    prove steps % hops * hop == (hop - times * laps) * steps
+    if steps % hops > 0 {
+      no_short_round(hop, steps, steps % hops, hop - times * laps)
+    } else {
+      prove hop == laps * times
+      division_is_unique(hop, times, laps, 0)
+      division_is_unique(steps, times, hops, 0)
+    }
+  }
+}
+
+spec fn share_no_factor(hop: Int, steps: Int) -> Bool {
+  every factor in 2..=steps { hop % factor != 0 or steps % factor != 0 }
+}
