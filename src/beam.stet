@@ -129,7 +129,7 @@ spec fn price(guesses: [Guess], branch: Int, samples: [Sample]) -> Int {
   parent.cost + distance(chain.advance(parent.state, Chunk(branch % 16)), samples)
 }
 
-spec fn distance(state: State, samples: [Sample]) -> Int {
+pub spec fn distance(state: State, samples: [Sample]) -> Int {
   samples.sum(sample => {
     gap = sample.level - chain.level(state, sample.key)
     gap * gap

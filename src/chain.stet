@@ -17,6 +17,13 @@ pub inline fn advance(state: State, chunk: Chunk) -> State {
   scramble(state +% ((u32(chunk) + 1) *% 0x9e37_79b9))
 }
 
+// The state after all of these chunks.
+pub spec fn state_after(chunks: [Chunk]) -> State {
+  opaque
+  last = chunks.last() else return start
+  advance(state_after(chunks[..chunks.size - 1]), last)
+}
+
 // Returns the state after each chunk.
 pub fn spine(chunks: [Chunk]) -> List<State> {
   claim result.size == chunks.size
