@@ -20,13 +20,13 @@ pub type Beam {
   pub readonly limit: Limit,
   pub readonly guesses: List<Guess>,
   // What each branch cost in the latest step. It's only kept so that its memory is reused.
-  prices: List<Cost>,
+  pub readonly prices: List<Cost>,
 }
   claim 1 <= @guesses.size <= @limit
   claim @prices.size <= chunk_values * @guesses.size
 
 pub fn Beam.new(limit: Limit) -> Beam {
-  claim result.limit == limit
+  claim result.limit == limit and result.guesses == [Guess { state: chain.start, cost: 0 }]
 
   Beam { limit, guesses: [Guess { state: chain.start, cost: 0 }], prices: [] }
 }

@@ -32,6 +32,7 @@ pub fn open(frame: [u8]) -> [u8]? {
 pub fn chunk_count(message_size: Size) -> Int { 2 * (message_size + checksum_size) }
 
 pub fn to_chunks(frame: [u8]) -> List<Chunk> {
+  claim result == chunks_of(frame)
   claim result.size == 2 * frame.size
   claim every at, byte in frame { 16 * result[2 * at] + result[2 * at + 1] == byte }
 
@@ -42,6 +43,7 @@ pub fn to_chunks(frame: [u8]) -> List<Chunk> {
 
 pub fn from_chunks(chunks: [Chunk]) -> List<u8> {
   require chunks.size % 2 == 0
+  claim chunks_of(result) == chunks
   claim 2 * result.size == chunks.size
   claim every at, byte in result { 16 * chunks[2 * at] + chunks[2 * at + 1] == byte }
 
@@ -56,4 +58,28 @@ pub spec fn is_frame_of(frame: [u8], message: [u8]) -> Bool {
 
 pub spec fn passes(frame: [u8]) -> Bool {
   frame.size >= 4 and is_frame_of(frame, frame[..frame.size - 4])
+}
+
+pub spec fn chunks_of(frame: [u8]) -> List<Chunk> {
+  opaque
+
+  claim result.size == 2 * frame.size
+  claim every at, chunk in result {
+    chunk == if at % 2 == 0 { frame[at / 2] / 16 } else { frame[at / 2] % 16 }
+  }
+
+  range_list(0, 2 * frame.size).map(at => {
+    Chunk(if at % 2 == 0 { frame[at / 2] / 16 } else { frame[at / 2] % 16 })
+  })
+}
+
+pub proof fn chunks_tell_frames_apart(one: [u8], other: [u8]) {
+  require chunks_of(one) == chunks_of(other)
+  claim one == other
+
+  prove every at in 0..one.size {
+    chunks_of(one)[2 * at] == chunks_of(other)[2 * at]
+      and chunks_of(one)[2 * at + 1] == chunks_of(other)[2 * at + 1]
+      and one[at] == other[at]
+  }
 }

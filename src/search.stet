@@ -1,32 +1,82 @@
 // One attempt at decoding: replays the chain against what was heard, and checks the guesses that
 // are left at its end.
 
-import ./beam { Beam, Branch, Limit, Sample }
+part proofs/search
+
+import ./beam { Beam, Branch, Guess, Limit, Sample }
 import ./frame { Chunk }
+import ./plain
 
 // Returns the cheapest of the final guesses whose checksum passes, if there is one. `heard` has the
 // samples of each step.
 pub fn find_frame(heard: [List<Sample>], limit: Limit) -> List<u8>? {
   require heard.size % 2 == 0
-  claim if result is some(found) { frame.passes(found) }
+  spec finalists = plain.kept(heard, limit, heard.size)
+  claim if result is some(found) {
+    frame.passes(found) and finalists.has(frame.chunks_of(found))
+  }
 
-  var best = Beam(limit), trail = List<List<Branch>>()
-  for samples in heard { trail.push(best.advance(samples)) }
+  claim every other: List<u8> {
+    if frame.passes(other) and finalists.has(frame.chunks_of(other)) {
+      result is some(found)
+        and not plain.beats(frame.chunks_of(other), frame.chunks_of(found), heard)
+    }
+  }
 
-  var ranking = List.filled_by(best.guesses.size, guess => guess)
-  ranking.sort_by_int(guess => best.guesses[guess].cost)
-  for guess in ranking {
+  (best, trail) = replay(heard, limit)
+  ranking = rank(best.guesses)
+  proof best_come_first(ranking, best.guesses, heard, limit)
+  for tried, guess in ranking {
+    invariant every at in 0..tried { not can_pass(finalists[ranking[at]]) }
+
     candidate = frame.from_chunks(trace_back(trail, guess))
+    proof only_candidate(candidate, finalists[guess])
     if frame.open(candidate) is not none { return candidate }
   }
 
   none
 }
 
+// Returns the guesses' positions, cheapest first. Those that cost the same stay in order.
+fn rank(guesses: [Guess]) -> List<Int> {
+  claim is_ranking(result, guesses)
+
+  var ranking = List.filled_by(guesses.size, guess => guess)
+  spec unsorted = ranking
+  ranking.sort_by_int(guess => guesses[guess].cost)
+  prove every guess in 0..guesses.size { ranking.has(unsorted[guess]) }
+  ranking
+}
+
+// Takes a beam through every step. Returns it, and the trail of branches that each step kept.
+fn replay(heard: [List<Sample>], limit: Limit) -> (Beam, List<List<Branch>>) {
+  claim result.1.size == heard.size and has_kept(result.0, result.1, heard, limit)
+
+  var best = Beam(limit), trail = List<List<Branch>>()
+  for step, samples in heard {
+    invariant trail.size == step and has_kept(best, trail, heard, limit)
+
+    spec parents = best.guesses
+    spec before = trail
+    branches = best.advance(samples)
+    proof plain.prices_are_costs(heard, step, plain.kept(heard, limit, step), parents, best.prices)
+    proof plain.picks_are_kept(heard, limit, step, best.prices, branches)
+    trail.push(branches)
+    prove trail[..step] == before
+  }
+
+  (best, trail)
+}
+
 // Returns the chunks of one of the final guesses. `trail` has the branches that each step kept.
 fn trace_back(trail: [List<Branch>], final_guess: Int) -> List<Chunk> {
+  claim path(trail, final_guess) == result[..]
+
   var chunks = List.filled(trail.size, Chunk(0)), guess = final_guess
   for step, branches in reverse trail {
+    invariant chunks.size == trail.size
+    invariant path(trail, final_guess) == path(trail[..step], guess) + chunks[step..]
+
     chunks[step] = beam.chunk_of(branches[guess])
     guess = beam.parent_of(branches[guess])
   }
