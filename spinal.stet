@@ -5,6 +5,7 @@ pub module
 
 import ./src/beam { Sample }
 import ./src/chain
+import ./src/cheapest { Cost }
 import ./src/frame
 import ./src/schedule { Schedule }
 import ./src/search
@@ -57,6 +58,8 @@ pub type Receiver {
   schedule: Schedule,
   // The samples of each step of the chain.
   heard: List<List<Sample>>,
+  // The most that those samples could make a guess cost.
+  cost_ceiling: Cost = 0,
   // The position after the furthest level that has arrived.
   next: Position = 0,
   pub readonly levels_heard: Size = 0,
@@ -71,15 +74,27 @@ pub fn Receiver.new(message_size: Size, limit: GuessLimit = 256) -> Receiver {
 
 // Takes in a burst of levels, the first of which was sent at position `from`. They have to be on
 // the sender's scale. Bursts may be lost, out of order or sent again.
+//
+// If a cost could no longer fit in 62 bits, the receiver forgets what it has heard and starts
+// afresh. That takes over 4 billion levels, even if all are as loud as can be.
 pub fn Receiver.receive(edit self, from: Position, levels: [Level]) {
-  for offset, level in levels {
-    position = from +% u64(offset)
-    slot = @schedule.slot(position)
-    @heard[slot.step].push(Sample { key: chain.pass_key(slot.pass), level })
-    if not schedule.is_before(position, @next) { @next = position +% 1 }
-  }
+  for offset, level in levels { @hear(from +% u64(offset), level) }
+}
 
-  @levels_heard += levels.size
+inline fn Receiver.hear(edit self, position: Position, level: Level) {
+  if Cost.of(@cost_ceiling + beam.worst_cost(level)) is none { @forget() }
+
+  slot = @schedule.slot(position)
+  @heard[slot.step].push(Sample { key: chain.pass_key(slot.pass), level })
+  @cost_ceiling += beam.worst_cost(level)
+  @levels_heard += 1
+  if not schedule.is_before(position, @next) { @next = position +% 1 }
+}
+
+fn Receiver.forget(edit self) {
+  @heard = List.filled(@heard.size, List<Sample>())
+  @cost_ceiling = 0
+  @levels_heard = 0
 }
 
 // Returns the message if a guess passes its checksum, and otherwise asks for more levels. Each

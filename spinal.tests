@@ -97,3 +97,16 @@ test "noise alone isn't taken for a message" (seed: u16) {
   receiver.receive(0, List.filled_by(30, _ => Level(rng.between(-200, 200))))
   expect receiver.decode() == :needs_more(Request { from: 30, count: 2 })
 }
+
+// It takes over 4 billion of the loudest levels to get here, so this receiver starts near the end.
+test "a receiver starts afresh rather than let a cost overflow" {
+  (loudest, gap) = each((Level(-32_768), 32_896), (Level(32_767), 32_895))
+  var receiver = Receiver { ..Receiver(6, limit: 4), cost_ceiling: (1 << 62) - 1 - 30 * gap * gap }
+  receiver.receive(0, List.filled(30, loudest))
+  expect receiver.decode() == :needs_more(Request { from: 30, count: 2 })
+
+  // So few clean levels couldn't outweigh those, unless they were forgotten.
+  receiver.receive(30, Sender("boiler").levels(30, 120))
+  expect receiver.levels_heard == 120
+  expect receiver.decode() == delivery_of("boiler")
+}

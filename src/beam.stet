@@ -10,6 +10,15 @@ pub type Limit = Int where 1 <= it <= 1 << 28
 // A level as it was heard, and the key of the pass that it was sent in.
 pub data Sample { key: u32, level: i16 }
 
+// The most that a level can add to a guess's cost, whatever the guess would have sent.
+pub fn worst_cost(level: i16) -> Int {
+  claim result == (Int(level).abs() + 128) * (Int(level).abs() + 128)
+  claim 1 << 14 <= result < 1 << 31
+
+  gap = Int(level).abs() + 128
+  gap * gap
+}
+
 // One way to continue a guess: 16 times the guess's position, plus the next chunk. Guesses are
 // kept in the order of their branches, which is the dictionary order of their bits.
 pub type Branch = u32
