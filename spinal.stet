@@ -64,6 +64,9 @@ pub type Receiver {
   next: Position = 0,
   pub readonly levels_heard: Size = 0,
 } where heard.size == schedule.steps and heard.size % 2 == 0
+  claim @cost_ceiling == beam.ceiling_of_steps(@heard)
+  claim @levels_heard == @heard.sum(samples => samples.size)
+  claim @levels_heard * (1 << 14) <= @cost_ceiling
 
 // Makes a receiver for a message of this many bytes. Decoding takes about 8 bytes of memory for
 // each guess and each byte of the message, so check a size that came from outside.
@@ -78,6 +81,9 @@ pub fn Receiver.new(message_size: Size, limit: GuessLimit = 256) -> Receiver {
 // If a cost could no longer fit in 62 bits, the receiver forgets what it has heard and starts
 // afresh. That takes over 4 billion levels, even if all are as loud as can be.
 pub fn Receiver.receive(edit self, from: Position, levels: [Level]) {
+  claim never panics
+  claim terminates
+
   for offset, level in levels { @hear(from +% u64(offset), level) }
 }
 
@@ -107,6 +113,8 @@ pub fn Receiver.decode(self) -> Outcome {
   }
 
   claim if result is :needs_more(request) { request.count >= 1 }
+  claim never panics
+  claim terminates
 
   found = @find_frame() else return :needs_more(@request())
   :delivered(found[..found.size - frame.checksum_size])

@@ -42,6 +42,8 @@ pub fn Beam.new(limit: Limit) -> Beam {
 
 // Takes one step, given all that was heard of it. Returns the branch that led to each new guess.
 pub fn Beam.advance(edit self, samples: [Sample]) -> List<Branch> {
+  proved require have_room(@guesses, samples)
+  claim never panics
   claim @limit == old @limit
   claim @guesses.size == result.size and result.size == min(@limit, 16 * old @guesses.size)
   claim are_prices(@prices, old @guesses, samples) and cheapest.are_cheapest(result, @prices)
@@ -55,6 +57,7 @@ pub fn Beam.advance(edit self, samples: [Sample]) -> List<Branch> {
 
   var kept = List.filled(min(@limit, @prices.size), Branch(0))
   cheapest.pick(@prices, edit kept)
+  prove every branch in kept { branch < @prices.size and branch / 16 < @guesses.size }
   @guesses = kept.map(branch => {
     state = chain.advance(@guesses[parent_of(branch)].state, chunk_of(branch))
     Guess { state, cost: @prices[branch] }
@@ -76,8 +79,11 @@ const batch_size = 128
 // samples. The 16 branches of a guess run side by side, one in each lane.
 simd fn price_branches(guesses: [Guess], samples: [Sample], edit prices: [Cost]) {
   require prices.size == chunk_values * guesses.size
+  proved require have_room(guesses, samples)
   claim are_prices(prices, guesses, samples)
+  claim never panics
 
+  proof within_ceiling(samples)
   energy = samples.sum(sample => Int(sample.level) * sample.level)
   for parent, guess in guesses {
     invariant every branch in 0..16 * parent { prices[branch] == price(guesses, branch, samples) }
@@ -96,10 +102,14 @@ inline fn add_cross_terms(
   states: [State; chunk_values],
   samples: [Sample],
 ) -> [Int; chunk_values] {
+  proved require 0 <= base < 1 << 62, ceiling(samples) < 1 << 62
+  claim never panics
   claim every lane in 0..16 { result[lane] == base + cross_terms(states[lane], samples) }
 
   var totals = [base; chunk_values], start: Size = 0
   while start < samples.size {
+    proof cross_terms_fit(samples, min(start + batch_size, samples.size))
+
     end = min(start + batch_size, samples.size)
     sums = sum_batch(states, samples[start..end])
     for lane in 0..chunk_values { totals[lane] += sums[lane] }
@@ -150,4 +160,36 @@ spec fn cross_terms(state: State, samples: [Sample]) -> Int {
     sent = chain.level(state, sample.key)
     sent * (sent - 2 * sample.level)
   })
+}
+
+// The most that a step's samples can add to a guess's cost.
+pub spec fn ceiling(samples: [Sample]) -> Int {
+  claim result >= 0
+
+  samples.sum(sample => worst_cost(sample.level))
+}
+
+pub spec fn ceiling_of_steps(heard: [List<Sample>]) -> Int {
+  claim result >= 0
+
+  heard.sum(samples => ceiling(samples))
+}
+
+// Whether these guesses' costs will still fit their type, whatever they go on to send.
+pub spec fn have_room(guesses: [Guess], samples: [Sample]) -> Bool {
+  ceiling(samples) < 1 << 62 and every guess in guesses { guess.cost + ceiling(samples) < 1 << 62 }
+}
+
+pub proof fn within_ceiling(samples: [Sample]) {
+  claim every state: State { 0 <= distance(state, samples) <= ceiling(samples) }
+  claim every end in 0..=samples.size {
+    0 <= samples[..end].sum(sample => Int(sample.level) * sample.level) <= ceiling(samples)
+  }
+}
+
+proof fn cross_terms_fit(samples: [Sample], end: Int) {
+  require 0 <= end <= samples.size
+  claim every state: State {
+    -ceiling(samples) <= cross_terms(state, samples[..end]) <= ceiling(samples)
+  }
 }

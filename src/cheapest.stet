@@ -17,12 +17,15 @@ data Cutoff { cost: Int, ties: Int }
 pub fn pick(costs: [Cost], edit picks: [u32]) {
   require picks.size <= costs.size <= 1 << 32
   claim are_cheapest(picks, costs)
+  claim never panics
 
   bound = estimate_bound(costs, picks.size)
   shortlist = positions_below(costs, bound)
   if shortlist.size < picks.size {
     pick_by_cutoff(costs, edit picks)
   } else {
+    proof rising_positions_fit(shortlist, costs.size)
+    prove every at in shortlist { at < costs.size }
     short_costs = shortlist.map(at => costs[at])
     pick_by_cutoff(short_costs, edit picks)
     spec inner = picks
@@ -189,4 +192,11 @@ proof fn shortlist_loses_nothing(
   require are_cheapest(inner, short_costs)
   require picks.size == inner.size, every at, kept in picks { kept == shortlist[inner[at]] }
   claim are_cheapest(picks, costs)
+}
+
+proof fn rising_positions_fit(positions: [u32], end: Int) {
+  require end >= 0, is_rising(positions), every at in positions { at < end }
+  claim positions.size <= end
+
+  pigeonhole_in_range(positions, at => at, 0, end)
 }

@@ -11,6 +11,8 @@ import ./plain
 // samples of each step.
 pub fn find_frame(heard: [List<Sample>], limit: Limit) -> List<u8>? {
   require heard.size % 2 == 0
+  proved require beam.ceiling_of_steps(heard) < 1 << 62
+  claim never panics
   spec finalists = plain.kept(heard, limit, heard.size)
   claim if result is some(found) {
     frame.passes(found) and finalists.has(frame.chunks_of(found))
@@ -40,6 +42,7 @@ pub fn find_frame(heard: [List<Sample>], limit: Limit) -> List<u8>? {
 // Returns the guesses' positions, cheapest first. Those that cost the same stay in order.
 fn rank(guesses: [Guess]) -> List<Int> {
   claim is_ranking(result, guesses)
+  claim never panics
 
   var ranking = List.filled_by(guesses.size, guess => guess)
   spec unsorted = ranking
@@ -50,12 +53,19 @@ fn rank(guesses: [Guess]) -> List<Int> {
 
 // Takes a beam through every step. Returns it, and the trail of branches that each step kept.
 fn replay(heard: [List<Sample>], limit: Limit) -> (Beam, List<List<Branch>>) {
+  proved require beam.ceiling_of_steps(heard) < 1 << 62
+  claim never panics
   claim result.1.size == heard.size and has_kept(result.0, result.1, heard, limit)
 
   var best = Beam(limit), trail = List<List<Branch>>()
   for step, samples in heard {
     invariant trail.size == step and has_kept(best, trail, heard, limit)
+    invariant every guess in best.guesses { guess.cost <= beam.ceiling_of_steps(heard[..step]) }
 
+    proof beam.within_ceiling(samples)
+    prove beam.ceiling_of_steps(heard[..step]) + beam.ceiling(samples)
+      == beam.ceiling_of_steps(heard[..step + 1])
+    prove beam.ceiling_of_steps(heard[..step + 1]) <= beam.ceiling_of_steps(heard)
     spec parents = best.guesses
     spec before = trail
     branches = best.advance(samples)
@@ -70,11 +80,13 @@ fn replay(heard: [List<Sample>], limit: Limit) -> (Beam, List<List<Branch>>) {
 
 // Returns the chunks of one of the final guesses. `trail` has the branches that each step kept.
 fn trace_back(trail: [List<Branch>], final_guess: Int) -> List<Chunk> {
+  proved require leads_back(trail, final_guess)
   claim path(trail, final_guess) == result[..]
+  claim never panics
 
   var chunks = List.filled(trail.size, Chunk(0)), guess = final_guess
   for step, branches in reverse trail {
-    invariant chunks.size == trail.size
+    invariant chunks.size == trail.size and leads_back(trail[..step], guess)
     invariant path(trail, final_guess) == path(trail[..step], guess) + chunks[step..]
 
     chunks[step] = beam.chunk_of(branches[guess])
