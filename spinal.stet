@@ -3,6 +3,7 @@
 
 pub module
 
+import ./src/arrivals { Arrival, arrivals_of, ceiling_of, filed_once, samples_of }
 import ./src/beam { Sample }
 import ./src/chain
 import ./src/cheapest { Cost }
@@ -56,6 +57,8 @@ pub type Outcome = delivered(List<u8>) | needs_more(Request)
 pub type Receiver {
   limit: GuessLimit,
   schedule: Schedule,
+  // All that has been heard, in order. This is only for claims, and takes no memory.
+  arrivals: ProofOnly<List<Arrival>> = proof_only([]),
   // The samples of each step of the chain.
   heard: List<List<Sample>>,
   // The most that those samples could make a guess cost.
@@ -64,13 +67,18 @@ pub type Receiver {
   next: Position = 0,
   pub readonly levels_heard: Size = 0,
 } where heard.size == schedule.steps and heard.size % 2 == 0
-  claim @cost_ceiling == beam.ceiling_of_steps(@heard)
-  claim @levels_heard == @heard.sum(samples => samples.size)
+  claim @schedule == Schedule(@heard.size)
+  claim every step, samples in @heard { samples == samples_of(step, @arrivals, @schedule) }
+  claim @levels_heard == @arrivals.size
+  claim @cost_ceiling == beam.ceiling_of_steps(@heard) and @cost_ceiling == ceiling_of(@arrivals)
   claim @levels_heard * (1 << 14) <= @cost_ceiling
 
 // Makes a receiver for a message of this many bytes. Decoding takes about 8 bytes of memory for
 // each guess and each byte of the message, so check a size that came from outside.
 pub fn Receiver.new(message_size: Size, limit: GuessLimit = 256) -> Receiver {
+  claim result.message_size() == message_size and result.limit == limit
+  claim result.arrivals.is_empty()
+
   steps = frame.chunk_count(message_size)
   Receiver { limit, schedule: Schedule(steps), heard: List.filled(steps, List<Sample>()) }
 }
@@ -81,24 +89,47 @@ pub fn Receiver.new(message_size: Size, limit: GuessLimit = 256) -> Receiver {
 // If a cost could no longer fit in 62 bits, the receiver forgets what it has heard and starts
 // afresh. That takes over 4 billion levels, even if all are as loud as can be.
 pub fn Receiver.receive(edit self, from: Position, levels: [Level]) {
+  spec all = old @arrivals + arrivals_of(from, levels)
+  claim if all.size <= 4_000_000_000 or ceiling_of(all) < 1 << 62 { @arrivals == all }
+  claim @arrivals.size <= all.size and @arrivals == all[all.size - @arrivals.size..]
+  claim @message_size() == (old self).message_size() and @limit == old @limit
   claim never panics
   claim terminates
 
-  for offset, level in levels { @hear(from +% u64(offset), level) }
+  for offset, level in levels {
+    spec so_far = old @arrivals + arrivals_of(from, levels)[..offset]
+
+    invariant if ceiling_of(so_far) < 1 << 62 { @arrivals == so_far }
+    invariant @arrivals.size <= so_far.size and @arrivals == so_far[so_far.size - @arrivals.size..]
+
+    spec next = Arrival { position: from +% u64(offset), level }
+    prove old @arrivals + arrivals_of(from, levels)[..offset + 1] == so_far + [next]
+    prove ceiling_of(so_far + [next]) == ceiling_of(so_far) + beam.worst_cost(level)
+    if Cost.of(@cost_ceiling + beam.worst_cost(level)) is none { @forget() }
+    @hear(from +% u64(offset), level)
+  }
 }
 
 inline fn Receiver.hear(edit self, position: Position, level: Level) {
-  if Cost.of(@cost_ceiling + beam.worst_cost(level)) is none { @forget() }
+  proved require @cost_ceiling + beam.worst_cost(level) < 1 << 62
+  claim @arrivals == old @arrivals + [Arrival { position, level }]
+  claim @heard.size == old @heard.size and @limit == old @limit
+  claim never panics
 
   slot = @schedule.slot(position)
   @heard[slot.step].push(Sample { key: chain.pass_key(slot.pass), level })
+  proof filed_once(@arrivals, Arrival { position, level }, @schedule)
+  @arrivals = proof_only(@arrivals + [Arrival { position, level }])
   @cost_ceiling += beam.worst_cost(level)
   @levels_heard += 1
   if not schedule.is_before(position, @next) { @next = position +% 1 }
 }
 
 fn Receiver.forget(edit self) {
+  claim @arrivals.is_empty() and @heard.size == old @heard.size and @limit == old @limit
+
   @heard = List.filled(@heard.size, List<Sample>())
+  @arrivals = proof_only([])
   @cost_ceiling = 0
   @levels_heard = 0
 }
@@ -131,3 +162,7 @@ fn Receiver.fewest_levels(self) -> Size { @heard.size / 2 }
 fn Receiver.request(self) -> Request {
   Request { from: @next, count: max(@fewest_levels() - @levels_heard, @levels_heard.ceil_div(16)) }
 }
+
+// The rest is only for claims.
+
+spec fn Receiver.message_size(self) -> Int { @heard.size / 2 - frame.checksum_size }

@@ -13,7 +13,7 @@ pub data Sample { key: u32, level: i16 }
 // The most that a level can add to a guess's cost, whatever the guess would have sent.
 pub fn worst_cost(level: i16) -> Int {
   claim result == (Int(level).abs() + 128) * (Int(level).abs() + 128)
-  claim 1 << 14 <= result < 1 << 31
+  claim 1 << 14 <= result <= 32_896 * 32_896
 
   gap = Int(level).abs() + 128
   gap * gap

@@ -1,0 +1,50 @@
+// What a receiver has heard, and where each level has to be filed. Only claims use this.
+
+import ./beam { Sample }
+import ./chain
+import ./schedule { Position, Schedule }
+
+// A level as it was heard, and the position that it was sent at.
+pub data Arrival { position: Position, level: i16 }
+
+// The levels of a burst, each with its own position.
+pub spec fn arrivals_of(from: Position, levels: [i16]) -> List<Arrival> {
+  claim result.size == levels.size
+  claim every offset, arrival in result {
+    arrival == Arrival { position: from +% u64.wrap(offset), level: levels[offset] }
+  }
+
+  range_list(0, levels.size).map(offset => {
+    Arrival { position: from +% u64.wrap(offset), level: levels[offset] }
+  })
+}
+
+// The most that these levels could make a guess cost.
+pub spec fn ceiling_of(arrivals: [Arrival]) -> Int {
+  opaque
+
+  claim if arrivals.size <= 4_000_000_000 { result < 1 << 62 } by {
+    prove result <= 32_896 * 32_896 * arrivals.size
+  }
+
+  arrivals.sum(arrival => beam.worst_cost(arrival.level))
+}
+
+// The levels that were sent from one step of the chain, each with the key of its own pass.
+pub spec fn samples_of(step: Int, arrivals: [Arrival], order: Schedule) -> List<Sample> {
+  opaque
+  arrivals.filter(arrival => order.slot(arrival.position).step == step).map(arrival => {
+    Sample { key: chain.pass_key(order.slot(arrival.position).pass), level: arrival.level }
+  })
+}
+
+// A new level joins the samples of its own step, and of no other.
+pub proof fn filed_once(arrivals: [Arrival], next: Arrival, order: Schedule) {
+  spec slot = order.slot(next.position)
+  spec sample = Sample { key: chain.pass_key(slot.pass), level: next.level }
+  claim ceiling_of(arrivals + [next]) == ceiling_of(arrivals) + beam.worst_cost(next.level)
+  claim every step in 0..order.steps {
+    samples_of(step, arrivals + [next], order)
+      == samples_of(step, arrivals, order) + if step == slot.step { [sample] } else { [] }
+  }
+}
