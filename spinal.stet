@@ -4,10 +4,11 @@
 pub module
 
 import ./src/arrivals { Arrival, arrivals_of, ceiling_of, filed_once, samples_of }
-import ./src/beam { Sample }
+import ./src/beam { Beam, Sample }
 import ./src/chain
 import ./src/cheapest { Cost }
 import ./src/frame
+import ./src/plain
 import ./src/schedule { Schedule }
 import ./src/search
 
@@ -143,11 +144,25 @@ pub fn Receiver.decode(self) -> Outcome {
     @find_frame() is none
   }
 
+  // What's delivered is one of the final guesses, and the best of those that pass.
+  claim if result is :delivered(message) { @has_finalist(message) }
+  claim every other: List<u8> {
+    if @levels_heard >= @message_size() + 4 and @has_finalist(other) {
+      result is :delivered(message)
+        and not plain.beats(frame.chunks_for(other), frame.chunks_for(message), @heard)
+    }
+  }
+
+  // Whatever it does to get there, it only ever has one beam, with the caller's limit.
+  claim before Beam.new(limit) { limit == @limit }
+  claim Beam.new.calls.size <= 1
+
   claim if result is :needs_more(request) { request.count >= 1 }
   claim never panics
   claim terminates
 
   found = @find_frame() else return :needs_more(@request())
+  proof frame.has_one_frame(found[..found.size - 4], found)
   :delivered(found[..found.size - frame.checksum_size])
 }
 
@@ -166,3 +181,9 @@ fn Receiver.request(self) -> Request {
 // The rest is only for claims.
 
 spec fn Receiver.message_size(self) -> Int { @heard.size / 2 - frame.checksum_size }
+
+// Whether this message, with its checksum, is among the guesses that are kept to the end.
+spec fn Receiver.has_finalist(self, message: [u8]) -> Bool {
+  message.size == @message_size()
+    and plain.kept(@heard, @limit, @heard.size).has(frame.chunks_for(message))
+}

@@ -60,6 +60,17 @@ pub spec fn passes(frame: [u8]) -> Bool {
   frame.size >= 4 and is_frame_of(frame, frame[..frame.size - 4])
 }
 
+pub spec fn sealed(message: [u8]) -> List<u8> {
+  opaque
+
+  claim is_frame_of(result, message) and passes(result)
+
+  message + crc.crc32c_of(0, message).le_bytes()
+}
+
+// The chunks that the chain takes in for a message.
+pub spec fn chunks_for(message: [u8]) -> List<Chunk> { chunks_of(sealed(message)) }
+
 pub spec fn chunks_of(frame: [u8]) -> List<Chunk> {
   opaque
 
@@ -82,4 +93,9 @@ pub proof fn chunks_tell_frames_apart(one: [u8], other: [u8]) {
       and chunks_of(one)[2 * at + 1] == chunks_of(other)[2 * at + 1]
       and one[at] == other[at]
   }
+}
+
+pub proof fn has_one_frame(message: [u8], frame: [u8]) {
+  require is_frame_of(frame, message)
+  claim frame == sealed(message)
 }
