@@ -3,11 +3,13 @@
 
 pub module
 
-import ./src/arrivals { Arrival, arrivals_of, ceiling_of, filed_once, samples_of }
+part src/proofs/delivery
+
+import ./src/arrivals { Arrival, arrivals_of, ceiling_of, differs, filed_once, samples_of }
 import ./src/beam { Beam, Sample }
 import ./src/chain
 import ./src/cheapest { Cost }
-import ./src/frame
+import ./src/frame { Chunk }
 import ./src/plain
 import ./src/schedule { Schedule }
 import ./src/search
@@ -23,6 +25,11 @@ pub type Position = schedule.Position
 pub type Sender { spine: List<chain.State>, schedule: Schedule } where spine.size == schedule.steps
 
 pub fn Sender.new(message: [u8]) -> Sender {
+  spec chunks = frame.chunks_for(message)
+  claim result.schedule == Schedule(2 * (message.size + 4))
+  claim every step, state in result.spine { state == chain.state_after(chunks[..step + 1]) }
+
+  proof frame.has_one_frame(message, frame.seal(message))
   spine = chain.spine(frame.to_chunks(frame.seal(message)))
   Sender { schedule: Schedule(spine.size), spine }
 }

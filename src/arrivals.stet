@@ -1,7 +1,7 @@
 // What a receiver has heard, and where each level has to be filed. Only claims use this.
 
 import ./beam { Sample }
-import ./chain
+import ./chain { State }
 import ./schedule { Position, Schedule }
 
 // A level as it was heard, and the position that it was sent at.
@@ -46,5 +46,37 @@ pub proof fn filed_once(arrivals: [Arrival], next: Arrival, order: Schedule) {
   claim every step in 0..order.steps {
     samples_of(step, arrivals + [next], order)
       == samples_of(step, arrivals, order) + if step == slot.step { [sample] } else { [] }
+  }
+}
+
+// Whether this arrival is from this step, and isn't what the state would have sent in its pass.
+pub spec fn differs(arrival: Arrival, step: Int, state: State, order: Schedule) -> Bool {
+  slot = order.slot(arrival.position)
+  slot.step == step and arrival.level != chain.level(state, chain.pass_key(slot.pass))
+}
+
+pub proof fn no_distance_unless_one_differs(
+  arrivals: [Arrival],
+  step: Int,
+  state: State,
+  order: Schedule,
+) {
+  require 0 <= step < order.steps
+  decreases arrivals.size
+
+  spec distance = beam.distance(state, samples_of(step, arrivals, order))
+  claim (distance > 0) == any arrival in arrivals { differs(arrival, step, state, order) }
+
+  if arrivals.last() is some(last) {
+    earlier = arrivals[..arrivals.size - 1]
+    no_distance_unless_one_differs(earlier, step, state, order)
+    filed_once(earlier, last, order)
+    prove arrivals == earlier + [last]
+    slot = order.slot(last.position)
+    sample = Sample { key: chain.pass_key(slot.pass), level: last.level }
+    prove (beam.distance(state, [sample]) > 0) == (last.level != chain.level(state, sample.key))
+    prove distance
+      == beam.distance(state, samples_of(step, earlier, order))
+        + if slot.step == step { beam.distance(state, [sample]) } else { 0 }
   }
 }

@@ -149,6 +149,8 @@ spec fn price(guesses: [Guess], branch: Int, samples: [Sample]) -> Int {
 }
 
 pub spec fn distance(state: State, samples: [Sample]) -> Int {
+  claim result >= 0
+
   samples.sum(sample => {
     gap = sample.level - chain.level(state, sample.key)
     gap * gap

@@ -27,9 +27,13 @@ pub spec fn state_after(chunks: [Chunk]) -> State {
 // Returns the state after each chunk.
 pub fn spine(chunks: [Chunk]) -> List<State> {
   claim result.size == chunks.size
+  claim every step, state in result { state == state_after(chunks[..step + 1]) }
 
   var states = List<State>(), state = start
-  for chunk in chunks {
+  for step, chunk in chunks {
+    invariant states.size == step and state == state_after(chunks[..step])
+    invariant every at, earlier in states { earlier == state_after(chunks[..at + 1]) }
+
     state = advance(state, chunk)
     states.push(state)
   }
