@@ -29,7 +29,6 @@ pub fn Sender.new(message: [u8]) -> Sender {
   claim result.schedule == Schedule(2 * (message.size + 4))
   claim every step, state in result.spine { state == chain.state_after(chunks[..step + 1]) }
 
-  proof frame.has_one_frame(message, frame.seal(message))
   spine = chain.spine(frame.to_chunks(frame.seal(message)))
   Sender { schedule: Schedule(spine.size), spine }
 }

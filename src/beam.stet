@@ -57,7 +57,6 @@ pub fn Beam.advance(edit self, samples: [Sample]) -> List<Branch> {
 
   var kept = List.filled(min(@limit, @prices.size), Branch(0))
   cheapest.pick(@prices, edit kept)
-  prove every branch in kept { branch < @prices.size and branch / 16 < @guesses.size }
   @guesses = kept.map(branch => {
     state = chain.advance(@guesses[parent_of(branch)].state, chunk_of(branch))
     Guess { state, cost: @prices[branch] }

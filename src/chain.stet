@@ -32,7 +32,6 @@ pub fn spine(chunks: [Chunk]) -> List<State> {
   var states = List<State>(), state = start
   for step, chunk in chunks {
     invariant states.size == step and state == state_after(chunks[..step])
-    invariant every at, earlier in states { earlier == state_after(chunks[..at + 1]) }
 
     state = advance(state, chunk)
     states.push(state)

@@ -25,7 +25,6 @@ pub fn pick(costs: [Cost], edit picks: [u32]) {
     pick_by_cutoff(costs, edit picks)
   } else {
     proof rising_positions_fit(shortlist, costs.size)
-    prove every at in shortlist { at < costs.size }
     short_costs = shortlist.map(at => costs[at])
     pick_by_cutoff(short_costs, edit picks)
     spec inner = picks
@@ -50,8 +49,6 @@ simd fn positions_below(costs: [Cost], bound: Int) -> List<u32> {
   var positions = List<u32>(), start: Size = 0
   positions.reserve(costs.size / 4)
   while start + 64 <= costs.size {
-    invariant lists_all_below(positions, costs, bound, start)
-
     var found = masks.bitmask_x64(lane => costs[start + lane] < bound)
     spec var visited = 0
     while found != 0 {

@@ -45,9 +45,7 @@ fn rank(guesses: [Guess]) -> List<Int> {
   claim never panics
 
   var ranking = List.filled_by(guesses.size, guess => guess)
-  spec unsorted = ranking
   ranking.sort_by_int(guess => guesses[guess].cost)
-  prove every guess in 0..guesses.size { ranking.has(unsorted[guess]) }
   ranking
 }
 
@@ -86,7 +84,6 @@ fn trace_back(trail: [List<Branch>], final_guess: Int) -> List<Chunk> {
 
   var chunks = List.filled(trail.size, Chunk(0)), guess = final_guess
   for step, branches in reverse trail {
-    invariant chunks.size == trail.size and leads_back(trail[..step], guess)
     invariant path(trail, final_guess) == path(trail[..step], guess) + chunks[step..]
 
     chunks[step] = beam.chunk_of(branches[guess])

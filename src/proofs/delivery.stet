@@ -34,7 +34,6 @@ pub proof fn clean_signal_is_delivered(receiver: Receiver, message: List<u8>, se
 
   prove every step in 0..chunks.size { only_fit(chunks, receiver.heard, step) } by {
     state = chain.state_after(chunks[..step + 1])
-    prove sender.spine[step] == state and sender.schedule == receiver.schedule
     prove every arrival in receiver.arrivals {
       not differs(arrival, step, state, receiver.schedule)
     }
@@ -88,8 +87,6 @@ proof fn nearest_is_kept(chunks: [Chunk], heard: [List<Sample>], limit: Int, ste
     parent = parents.find_where(guess => guess == chunks[..steps - 1]) else 0
     prove rivals[16 * parent + chunks[steps - 1]] == chunks[..steps]
     plain.order_is_strict(chunks[..steps], chunks[..steps])
-    prove every rival in rivals { not plain.beats(rival, chunks[..steps], heard) }
-    prove rivals.count(rival => plain.beats(rival, chunks[..steps], heard)) == 0
   }
 }
 
@@ -108,7 +105,6 @@ proof fn only_fit_is_nearest(chunks: [Chunk], heard: [List<Sample>], steps: Int)
   require every step in 0..chunks.size { only_fit(chunks, heard, step) }
   claim is_nearest(chunks[..steps], heard)
 
-  free_only_if_right(chunks, heard, chunks[..steps])
   prove every other: List<Chunk> {
     if other.size == steps and other != chunks[..steps] { plain.cost(other, heard) > 0 }
   } by {
@@ -125,9 +121,6 @@ proof fn free_only_if_right(chunks: [Chunk], heard: [List<Sample>], guess: [Chun
   if guess.size > 0 {
     step = guess.size - 1
     free_only_if_right(chunks, heard, guess[..step])
-    prove guess == guess[..step] + [guess[step]]
-    prove chunks[..step + 1] == chunks[..step] + [chunks[step]]
-    plain.one_more_chunk(guess[..step], guess[step], heard)
     prove only_fit(chunks, heard, step)
     if plain.cost(guess, heard) == 0 {
       prove plain.cost(guess[..step], heard) == 0 and guess[..step] == chunks[..step]

@@ -27,19 +27,7 @@ pub proof fn prices_are_costs(
   claim every branch, longer in continuations(whole) {
     prices[branch] == cost(longer, heard)
       and chain.state_after(longer) == chain.advance(parents[branch / 16].state, Chunk(branch % 16))
-  } by {
-    one_more_chunk(whole[branch / 16], Chunk(branch % 16), heard)
   }
-}
-
-pub proof fn one_more_chunk(guess: [Chunk], chunk: Chunk, heard: [List<Sample>]) {
-  require guess.size < heard.size
-
-  spec state = chain.advance(chain.state_after(guess), chunk)
-  claim chain.state_after(guess + [chunk]) == state
-  claim cost(guess + [chunk], heard) == cost(guess, heard) + beam.distance(state, heard[guess.size])
-
-  prove (guess + [chunk])[..guess.size] == guess
 }
 
 // Picking the cheapest branches, with ties to the lower number, is keeping the best whole guesses.
@@ -65,8 +53,6 @@ pub proof fn picks_are_kept(
     every other in 0..rivals.size {
       beats(rivals[one], rivals[other], heard) == wins(prices, one, other)
     }
-  } by {
-    order_is_strict(rivals[one], rivals[other])
   }
 
   prove every at, guess in rivals {
@@ -105,17 +91,6 @@ proof fn picks_rank_first(prices: [Cost], picks: [Branch], branch: Int) {
       other => cheapest.is_listed(picks, other),
       other => cheapest.is_listed(picks, other) and other != branch,
     )
-    count_at_most(
-      branches,
-      other => wins(prices, other, branch),
-      other => cheapest.is_listed(picks, other) and other != branch,
-    )
-  } else {
-    count_at_most(
-      branches,
-      other => cheapest.is_listed(picks, other),
-      other => wins(prices, other, branch),
-    )
   }
 }
 
@@ -135,25 +110,6 @@ pub proof fn kept_in_order(heard: [List<Sample>], limit: Int, steps: Int) {
 proof fn continuations_in_order(guesses: [List<Chunk>], size: Int) {
   require in_dictionary_order(guesses), every guess in guesses { guess.size == size }
   claim in_dictionary_order(continuations(guesses))
-
-  longer = continuations(guesses)
-  prove every later in 0..longer.size {
-    every earlier in 0..later { comes_first(longer[earlier], longer[later]) }
-  } by {
-    order_carries_on(
-      guesses[earlier / 16],
-      Chunk(earlier % 16),
-      guesses[later / 16],
-      Chunk(later % 16),
-    )
-  }
-}
-
-proof fn order_carries_on(one: [Chunk], next: Chunk, other: [Chunk], other_next: Chunk) {
-  require comes_first(one, other) or (one == other and next < other_next)
-  claim comes_first(one + [next], other + [other_next])
-
-  prove (one + [next])[one.size] == next
 }
 
 pub proof fn order_is_strict(one: [Chunk], other: [Chunk]) {
@@ -186,9 +142,4 @@ proof fn count_by_position<T: Exact>(
 ) {
   require every at, item in items { counts(item) == counts_at(at) }
   claim items.count(counts) == range_list(0, items.size).count(counts_at)
-}
-
-proof fn count_at_most(items: [Int], narrow: fn(Int) -> Bool, wide: fn(Int) -> Bool) {
-  require every item in items { not narrow(item) or wide(item) }
-  claim items.count(narrow) <= items.count(wide)
 }

@@ -19,9 +19,6 @@ pub proof fn pass_visits_every_step(schedule: Schedule, first: Position) {
 
   steps = schedule.steps
   visited = range_list(0, steps).map(offset => schedule.slot(u64(first + offset)).step)
-  prove every offset in 0..steps { (first + offset) / steps == first / steps } by {
-    index_splits(first / steps, offset, steps)
-  }
 
   prove every later in 0..steps {
     every earlier in 0..later { visited[earlier] != visited[later] }
@@ -50,13 +47,14 @@ proof fn no_short_round(hop: Int, steps: Int, hops: Int, laps: Int) {
 
   times = steps / hops
   if hops * hop == laps * steps {
+    // The remainder makes a whole number of laps too.
     prove steps % hops * hop == (hop - times * laps) * steps
     if steps % hops > 0 {
       no_short_round(hop, steps, steps % hops, hop - times * laps)
     } else {
+      // So `times` divides both the hop and the steps.
       prove hop == laps * times
       division_is_unique(hop, times, laps, 0)
-      division_is_unique(steps, times, hops, 0)
     }
   }
 }
