@@ -86,18 +86,31 @@ A frame is the message and its CRC-32C (src/frame.stet). Each half byte gives a 
 
 ## What's proved
 
-These hold for every call that returns.
-- The decoder's beam never holds more guesses than its limit, and drops none while it has room. The scratch prices of each guess's 16 branches don't count as guesses.
-- At each step, a guess costs its parent's cost plus the exact squared distance to that step's samples. No guess that's dropped is cheaper than one that's kept. A tie goes to the earlier parent, and then to the lower four bits.
-- A sender's level depends only on its position, so sending more never changes what was sent. Every position has a level from -128 to 127, and working it out can't panic or allocate.
-- A receiver that doesn't deliver asks for at least one more level.
+These follow a level from `receive` to the message that `decode` delivers, for every size and limit.
 
-The checksum is checked on every delivery, and it's proved that `decode` delivers only the message of a frame that passes. A wrong guess can still pass by chance, about `limit` times in 2^32 attempts, which is once in 17 million at the default limit.
+- **Filing.** Each level that's received is filed under its own step and pass, once for each time that it arrives. None is forgotten in the first 4 billion. After that, if a cost could overflow, the receiver forgets them and starts afresh.
+- **The limit.** `decode` makes at most one beam, with your limit, and a beam never holds more guesses than its limit. The scratch prices of each guess's 16 branches don't count as guesses.
+- **Keeping the cheapest.** A guess costs the exact squared distance from its levels to what was heard. At each step, it's kept exactly when fewer than `limit` of its rivals beat it. The cheaper one wins, and a tie goes to dictionary order over all of their bits. src/plain.stet says this in a few lines, and the decoder is proved to match it.
+- **The answer.** What's delivered is a guess that was kept to the end, and whose checksum passes. Once `size + 4` levels have been heard, `decode` delivers whenever there's such a guess, and picks the cheapest, with the same rule for ties. Otherwise it asks for at least one more level.
+- **Delivery.** Once that many have been heard, your message is delivered in either of two cases (src/proofs/delivery.stet).
+  - There's no noise, and for each four bits of the frame, each of the 15 other values would have changed some level that was heard from that step. It doesn't matter what else was lost, late or repeated.
+  - There's any noise, but each start of the frame is nearer to what was heard than every other guess of that length.
+- **No crashes.** `receive` and `decode` always return and never panic, whatever the levels and positions, as long as memory lasts.
+- **Passes.** A whole pass visits every step exactly once. Only the last one before positions wrap at 2^64 may be cut short.
+- **Sending more.** A sender's level depends only on its position, so sending more never changes what was sent. Every position has a level from -128 to 127, and working it out can't panic or allocate.
+
+The proofs stop here:
+- They don't say that either case of delivery ever comes about. That depends on the hashes and the noise, and is only tested.
+- A wrong guess can still pass the checksum by chance, about `limit` times in 2^32 attempts, which is once in 17 million at the default limit. The checksum is checked on every delivery.
+- A receiver keeps each level in 8 bytes or more, so one that never gives up can run out of memory. `Receiver(size)` can also panic or run out of memory if the size is absurd, so check it first.
+- The claims use the code's own hashes and order of steps, so they'd still hold if those changed at both ends.
+- They take Stet's standard library, including its sort and its CRC-32C, to do what it claims.
 
 ## What's only tested
 
-- That the receiver files each level under the right step, gives the beam your limit, and reads the final guesses back and tries them all. Both ends are compared with a slow, plain model, attempt by attempt. That it tries the cheapest first isn't tested, since that only shows when two guesses pass.
-- That messages get through noise, interference and loss, whether random or regular, and take fewer levels when the signal is clearer.
+- That the levels on the air stay the same, and that the hashes mix well. Both ends are compared with a slow, plain model, attempt by attempt, including scattered bursts and two senders at once.
+- That messages get through noise, interference and loss, whether random or regular, and take fewer levels when the signal is clearer. So is the reason that regular loss can't shut one out, which is that evenly spaced positions reach every step.
+- Where a request starts, how many levels it asks for, and that nothing is decoded before `size + 4` levels.
 - That with nothing lost, 32-byte messages average at least 3.23 bits a level at 25 dB, 1.85 at 15 dB and 0.75 at 5 dB (checks/rate.stet).
-- That a pass visits every state, that evenly spaced positions do too, and that the hashes mix well.
-- That nothing a receiver hears makes it panic. Some of its indexes and sums are checked at run time. A cost could overflow, and panic, after some 4 billion of the loudest samples.
+- That with nothing lost, messages of 3, 20 and 45 bytes together take at most 5% more levels or decoding work than if every pass went in the same order, at each of those ratios (checks/fixed_order.stet). The work is counted, and isn't timed.
+- That a receiver still gets its message after starting afresh. The test begins near the limit, and doesn't send 4 billion levels.
