@@ -1,7 +1,7 @@
 # Notes
 
 ## Open questions
-None.
+- Does rule 6 cover memory? A receiver keeps every level that it hears, so an endless stream uses memory up unless the caller gives up first. A cap would stop the weakest signals getting through, against rule 5, so for now there's none.
 
 ## Rules that must always hold
 1. The decoder never holds more guesses than my limit. The scratch prices of a guess's branches don't count.
