@@ -49,6 +49,13 @@ test "a request starts after the furthest burst, and is for a sixteenth more" {
   expect receiver.decode() == :needs_more(Request { from: 600, count: 11 })
 }
 
+test "a request starts after the first burst, wherever in the stream that is" {
+  from = each(u64(1) << 63, u64.max_value() - 20)
+  var receiver = Receiver(6)
+  receiver.receive(from, Sender("boiler").levels(from, 4))
+  expect receiver.decode() == :needs_more(Request { from: from + 4, count: 6 })
+}
+
 test "bursts may be lost, out of order, repeated or far in the future" {
   sender = Sender("boiler")
   var receiver = Receiver(6, limit: 16)
