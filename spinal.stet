@@ -5,7 +5,9 @@ pub module
 
 part src/proofs/delivery
 
-import ./src/arrivals { Arrival, arrivals_of, ceiling_of, differs, filed_once, samples_of }
+import ./src/arrivals {
+  Arrival, arrivals_of, ceiling_of, differs, filed_once, follows_furthest, samples_of,
+}
 import ./src/beam { Beam, Sample }
 import ./src/chain
 import ./src/cheapest { Cost }
@@ -77,6 +79,7 @@ pub type Receiver {
   claim @schedule == Schedule(@heard.size)
   claim every step, samples in @heard { samples == samples_of(step, @arrivals, @schedule) }
   claim @levels_heard == @arrivals.size
+  claim follows_furthest(@next, @arrivals)
   claim @cost_ceiling == beam.ceiling_of_steps(@heard) and @cost_ceiling == ceiling_of(@arrivals)
   claim @levels_heard * (1 << 14) <= @cost_ceiling
 
@@ -164,6 +167,7 @@ pub fn Receiver.decode(self) -> Outcome {
   claim Beam.new.calls.size <= 1
 
   claim if result is :needs_more(request) { request.count >= 1 }
+  claim if result is :needs_more(request) { follows_furthest(request.from, @arrivals) }
   claim never panics
   claim terminates
 

@@ -19,6 +19,19 @@ pub spec fn arrivals_of(from: Position, levels: [i16]) -> List<Arrival> {
   })
 }
 
+// Whether `next` comes straight after a level that arrived, and after the furthest if there is one.
+pub spec fn follows_furthest(next: Position, arrivals: [Arrival]) -> Bool {
+  (arrivals.is_empty() or any arrival in arrivals { next == arrival.position +% 1 })
+    and every arrival in arrivals {
+      if is_furthest(arrival.position, arrivals) { next == arrival.position +% 1 }
+    }
+}
+
+// Whether every level is from this position, or less than half way round behind it.
+spec fn is_furthest(position: Position, arrivals: [Arrival]) -> Bool {
+  every arrival in arrivals { position -% arrival.position < 1 << 63 }
+}
+
 // The most that these levels could make a guess cost.
 pub spec fn ceiling_of(arrivals: [Arrival]) -> Int {
   opaque
