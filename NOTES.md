@@ -17,6 +17,6 @@
 - A request starts after the furthest level that has arrived, and doesn't go back for gaps, since a new level is as good as a lost one.
 - A level that arrives twice counts as two samples, so don't pass in the same reception twice.
 - When one more level could take a cost past 62 bits, the receiver forgets what it has heard and starts afresh with that level, so `levels_heard` goes back to 1. That takes over 4 billion levels, even at their loudest. Refusing more instead would break rule 5.
-- Positions wrap around after 2^64, and the furthest is judged the short way round.
+- Positions wrap around after 2^64, and the furthest is judged the short way round. The first level to arrive may be from any position. If levels are spread over half the range or more, a request starts after one of them.
 - If several of the final guesses pass the checksum, the cheapest is delivered.
 - A message may be empty. The limit on guesses runs from 1 to 2^28, as branches are numbered in 32 bits.

@@ -91,7 +91,7 @@ These follow a level from `receive` to the message that `decode` delivers, for e
 - **Filing.** Each level that's received is filed under its own step and pass, once for each time that it arrives. None is forgotten in the first 4 billion. After that, if a cost could overflow, the receiver forgets them and starts afresh.
 - **The limit.** `decode` makes at most one beam, with your limit, and a beam never holds more guesses than its limit. The scratch prices of each guess's 16 branches don't count as guesses.
 - **Keeping the cheapest.** A guess costs the exact squared distance from its levels to what was heard. At each step, it's kept exactly when fewer than `limit` of its rivals beat it. The cheaper one wins, and a tie goes to dictionary order over all of their bits. src/plain.stet says this in a few lines, and the decoder is proved to match it.
-- **The answer.** What's delivered is a guess that was kept to the end, and whose checksum passes. Once `size + 4` levels have been heard, `decode` delivers whenever there's such a guess, and picks the cheapest, with the same rule for ties. Otherwise it asks for at least one more level.
+- **The answer.** What's delivered is a guess that was kept to the end, and whose checksum passes. Once `size + 4` levels have been heard, `decode` delivers whenever there's such a guess, and picks the cheapest, with the same rule for ties. Otherwise it asks for at least one more level, starting after the furthest that has arrived.
 - **Delivery.** Once that many have been heard, your message is delivered in either of two cases (src/proofs/delivery.stet).
   - There's no noise, and for each four bits of the frame, each of the 15 other values would have changed some level that was heard from that step. It doesn't matter what else was lost, late or repeated.
   - There's any noise, but each start of the frame is nearer to what was heard than every other guess of that length.
@@ -110,7 +110,7 @@ The proofs stop here:
 
 - That the levels on the air stay the same, and that the hashes mix well. Both ends are compared with a slow, plain model, attempt by attempt, including scattered bursts and two senders at once.
 - That messages get through noise, interference and loss, whether random or regular, and take fewer levels when the signal is clearer. So is the reason that regular loss can't shut one out, which is that evenly spaced positions reach every step.
-- Where a request starts, how many levels it asks for, and that nothing is decoded before `size + 4` levels.
+- How many levels a request asks for, that the first starts at 0, and that nothing is decoded before `size + 4` levels.
 - That with nothing lost, 32-byte messages average at least 3.23 bits a level at 25 dB, 1.85 at 15 dB and 0.75 at 5 dB (checks/rate.stet).
 - That with nothing lost, messages of 3, 20 and 45 bytes together take at most 5% more levels or decoding work than if every pass went in the same order, at each of those ratios (checks/fixed_order.stet). The work is counted, and isn't timed.
 - That a receiver still gets its message after starting afresh. The test begins near the limit, and doesn't send 4 billion levels.

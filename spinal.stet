@@ -131,8 +131,8 @@ inline fn Receiver.hear(edit self, position: Position, level: Level) {
   proof filed_once(@arrivals, Arrival { position, level }, @schedule)
   @arrivals = proof_only(@arrivals + [Arrival { position, level }])
   @cost_ceiling += beam.worst_cost(level)
+  if @levels_heard == 0 or not schedule.is_before(position, @next) { @next = position +% 1 }
   @levels_heard += 1
-  if not schedule.is_before(position, @next) { @next = position +% 1 }
 }
 
 fn Receiver.forget(edit self) {
