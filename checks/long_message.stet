@@ -1,37 +1,54 @@
 // Checks that an attempt at a long message takes about as long for each byte as one at a short
-// message does.
+// message does, whatever was heard.
 import random
-import spinal { Receiver, Sender }
+import spinal { Level, Receiver, Sender }
 
 import /demo/air { Air }
 
 const short_size = 512
 const times_as_long = 64
 
-data TooSlow { long: Duration, as_many_short: Duration }
+type Hearing = enough | too_noisy | half_a_pass | silence
 
-// Returns a receiver that has heard one pass at 15 dB, which is too little.
-fn receiver_for(message_size: Size) -> Receiver {
+data TooSlow { hearing: Hearing, long: Duration, as_many_short: Duration }
+data WrongOutcome { hearing: Hearing }
+
+fn receiver_for(message_size: Size, hearing: Hearing) -> Receiver {
   var rng = random.new(message_size), link = Air(15, seed: 1), receiver = Receiver(message_size)
-  sent = Sender(rng.bytes(message_size)).levels(0, 2 * (message_size + 4))
-  receiver.receive(0, link.carry(sent))
+  (sender, pass_size) = (Sender(rng.bytes(message_size)), 2 * (message_size + 4))
+  levels = match hearing {
+    :enough => link.carry(sender.levels(0, 3 * pass_size))
+    :too_noisy => link.carry(sender.levels(0, pass_size))
+    :half_a_pass => sender.levels(0, pass_size / 2)
+    :silence => List.filled(pass_size, Level(0))
+  }
+
+  receiver.receive(0, levels)
   receiver
 }
 
-fn time_to_fail(receivers: [Receiver]) -> Duration {
+fn time_to_decode(receivers: [Receiver], hearing: Hearing) -> Duration {
   start = Clock.monotonic()
-  if receivers.any(receiver => receiver.decode() is :delivered(_)) { panic("too much was heard") }
+  for receiver in receivers {
+    is_delivered = receiver.decode() is :delivered(_)
+    if is_delivered != (hearing == :enough) { fail WrongOutcome { hearing } }
+  }
+
   Clock.monotonic() - start
 }
 
-fn main() {
-  one_long = [receiver_for(times_as_long * short_size)]
-  many_short = List.filled(times_as_long, receiver_for(short_size))
+fn check_time(hearing: Hearing) {
+  one_long = [receiver_for(times_as_long * short_size, hearing)]
+  many_short = List.filled(times_as_long, receiver_for(short_size, hearing))
 
   // A busy machine can slow either side, so this allows twice the time, and three tries.
   for turn in 1..=3 {
-    (long, as_many_short) = (time_to_fail(one_long), time_to_fail(many_short))
+    (long, as_many_short) = (time_to_decode(one_long, hearing), time_to_decode(many_short, hearing))
     if long <= as_many_short * 2 { return }
-    if turn == 3 { fail TooSlow { long, as_many_short } }
+    if turn == 3 { fail TooSlow { hearing, long, as_many_short } }
   }
+}
+
+fn main() {
+  for hearing in Hearing.all { check_time(hearing) }
 }
