@@ -78,7 +78,7 @@ These are means for 32-byte messages with 256 guesses, in Gaussian noise, on one
 
     stet build bench/main.stet -o tmp/bench && tmp/bench
 
-Time grows with the size and the limit. At 15 dB, 1,500 bytes take 0.4 s in all, and 64 KiB take 140 MB and from 40 to 150 s, depending on the machine, so cut long data into packets.
+Time grows in proportion to the size and the limit. At 15 dB, 1,500 bytes take under a second in all, and 64 KiB take 140 MB and about half a minute, so cut long data into packets.
 
 ## On the air
 
@@ -104,7 +104,7 @@ The proofs stop here:
 - A wrong guess can still pass the checksum by chance, about `limit` times in 2^32 attempts, which is once in 17 million at the default limit. The checksum is checked on every delivery.
 - A receiver keeps each level in 8 bytes or more, so one that never gives up can run out of memory. `Receiver(size)` can also panic or run out of memory if the size is absurd, so check it first.
 - The claims use the code's own hashes and order of steps, so they'd still hold if those changed at both ends.
-- They take Stet's standard library, including its sort and its CRC-32C, to do what it claims.
+- They take Stet's standard library, including its CRC-32C, to do what it claims.
 
 ## What's only tested
 
@@ -113,4 +113,5 @@ The proofs stop here:
 - How many levels a request asks for, that the first starts at 0, and that nothing is decoded before `size + 4` levels.
 - That with nothing lost, 32-byte messages average at least 3.23 bits a level at 25 dB, 1.85 at 15 dB and 0.75 at 5 dB (checks/rate.stet).
 - That with nothing lost, messages of 3, 20 and 45 bytes together take at most 5% more levels or decoding work than if every pass went in the same order, at each of those ratios (checks/fixed_order.stet). The work is counted, and isn't timed.
+- That an attempt at 32 KiB takes at most twice as long for each byte as one at 512 bytes (checks/long_message.stet).
 - That a receiver still gets its message after starting afresh. The test begins near the limit, and doesn't send 4 billion levels.

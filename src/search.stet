@@ -4,8 +4,12 @@
 part proofs/search
 
 import ./beam { Beam, Branch, Guess, Limit, Sample }
+import ./cheapest { Cost }
 import ./frame { Chunk }
 import ./plain
+
+// The best final guess so far whose checksum passes.
+data Winner { frame: List<u8>, cost: Cost }
 
 // Returns the cheapest of the final guesses whose checksum passes, if there is one. `heard` has the
 // samples of each step.
@@ -26,27 +30,25 @@ pub fn find_frame(heard: [List<Sample>], limit: Limit) -> List<u8>? {
   }
 
   (best, trail) = replay(heard, limit)
-  ranking = rank(best.guesses)
-  proof best_come_first(ranking, best.guesses, heard, limit)
-  for tried, guess in ranking {
-    invariant every at in 0..tried { not can_pass(finalists[ranking[at]]) }
+  proof plain.kept_in_order(heard, limit, heard.size)
+  var chunks = List.filled(trail.size, Chunk(0)), winner: Winner? = none
+  for at, guess in best.guesses {
+    invariant chunks.size == trail.size and (at == 0 or chunks == finalists[at - 1])
+    invariant is_best_so_far(winner, finalists[..at], heard)
 
-    candidate = frame.from_chunks(trace_back(trail, guess))
-    proof only_candidate(candidate, finalists[guess])
-    if frame.open(candidate) is not none { return candidate }
+    trace_back(trail, at, edit chunks)
+    candidate = frame.from_chunks(chunks)
+    proof only_candidate(candidate, finalists[at])
+    proof comes_after_the_rest(finalists, at)
+
+    // The guesses are in dictionary order, so a tie stays with the earlier one.
+    is_cheaper = winner is not some(earlier) or guess.cost < earlier.cost
+    if is_cheaper and frame.open(candidate) is not none {
+      winner = Winner { frame: candidate, cost: guess.cost }
+    }
   }
 
-  none
-}
-
-// Returns the guesses' positions, cheapest first. Those that cost the same stay in order.
-fn rank(guesses: [Guess]) -> List<Int> {
-  claim is_ranking(result, guesses)
-  claim never panics
-
-  var ranking = List.filled_by(guesses.size, guess => guess)
-  ranking.sort_by_int(guess => guesses[guess].cost)
-  ranking
+  winner?.frame
 }
 
 // Takes a beam through every step. Returns it, and the trail of branches that each step kept.
@@ -76,19 +78,27 @@ fn replay(heard: [List<Sample>], limit: Limit) -> (Beam, List<List<Branch>>) {
   (best, trail)
 }
 
-// Returns the chunks of one of the final guesses. `trail` has the branches that each step kept.
-fn trace_back(trail: [List<Branch>], final_guess: Int) -> List<Chunk> {
-  proved require leads_back(trail, final_guess)
-  claim path(trail, final_guess) == result[..]
+// Changes `chunks` from those of the final guess before this one, if any, to this one's. `trail`
+// has the branches that each step kept.
+//
+// Neighbors differ only near the end, so this stops where their paths meet. Following each of them
+// back to the start would take several times as long as the replay, for a long message.
+fn trace_back(trail: [List<Branch>], final_guess: Size, edit chunks: [Chunk]) {
+  proved require leads_back(trail, final_guess), chunks.size == trail.size
+  proved require final_guess == 0
+    or (leads_back(trail, final_guess - 1) and path(trail, final_guess - 1) == chunks)
+  claim path(trail, final_guess) == chunks
   claim never panics
 
-  var chunks = List.filled(trail.size, Chunk(0)), guess = final_guess
+  var guess: Int = final_guess, neighbor: Int = max(final_guess - 1, 0)
   for step, branches in reverse trail {
     invariant path(trail, final_guess) == path(trail[..step], guess) + chunks[step..]
+    invariant leads_back(trail[..step], guess) and leads_back(trail[..step], neighbor)
+    invariant final_guess == 0 or path(trail[..step], neighbor) == chunks[..step]
 
+    if final_guess > 0 and guess == neighbor { return }
     chunks[step] = beam.chunk_of(branches[guess])
     guess = beam.parent_of(branches[guess])
+    neighbor = beam.parent_of(branches[neighbor])
   }
-
-  chunks
 }

@@ -22,32 +22,20 @@ spec fn path(trail: [List<Branch>], guess: Int) -> List<Chunk> {
   path(trail[..trail.size - 1], branch / 16) + [Chunk(branch % 16)]
 }
 
-spec fn is_ranking(ranking: [Int], guesses: [Guess]) -> Bool {
-  (every guess in ranking { 0 <= guess < guesses.size })
-    and (every guess in 0..guesses.size { ranking.has(guess) })
-    and every later, worse in ranking {
-      every better in ranking[..later] {
-        (guesses[better].cost, better) <= (guesses[worse].cost, worse)
-      }
-    }
+// Whether the winner is the best of these guesses that can pass, or is none if none can.
+spec fn is_best_so_far(winner: Winner?, tried: [List<Chunk>], heard: [List<Sample>]) -> Bool {
+  found = winner else return every guess in tried { not can_pass(guess) }
+  chunks = frame.chunks_of(found.frame)
+  frame.passes(found.frame)
+    and tried.has(chunks)
+    and found.cost == plain.cost(chunks, heard)
+    and every guess in tried { not (can_pass(guess) and plain.beats(guess, chunks, heard)) }
 }
 
-proof fn best_come_first(ranking: [Int], guesses: [Guess], heard: [List<Sample>], limit: Int) {
-  spec finalists = plain.kept(heard, limit, heard.size)
-
-  require is_ranking(ranking, guesses), plain.stand_for(guesses, finalists, heard)
-
-  claim every guess in finalists {
-    any at in 0..ranking.size { finalists[ranking[at]] == guess }
-  }
-
-  claim every later in 0..ranking.size {
-    every earlier in 0..=later {
-      not plain.beats(finalists[ranking[later]], finalists[ranking[earlier]], heard)
-    }
-  } by {
-    plain.kept_in_order(heard, limit, heard.size)
-    plain.order_is_strict(finalists[ranking[later]], finalists[ranking[earlier]])
+proof fn comes_after_the_rest(guesses: [List<Chunk>], at: Int) {
+  require plain.in_dictionary_order(guesses), 0 <= at < guesses.size
+  claim every earlier in 0..=at { not plain.comes_first(guesses[at], guesses[earlier]) } by {
+    plain.order_is_strict(guesses[at], guesses[earlier])
   }
 }
 
