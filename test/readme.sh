@@ -1,10 +1,34 @@
 #!/bin/sh
-# Runs the example in README.md, which callers copy, with a radio that hears nothing.
-set -e
+# Runs the example in README.md, which callers copy, over radios that lose levels. It has to deliver
+# the message if enough can get through, and give up if not.
 mkdir -p tmp/readme
-sed -n '/^```stet$/,/^```$/p' README.md \
-  | sed -e '/^```/d' -e 's|radio/spinal|spinal|' -e 's|receiver.receive(.*|_ = levels|' \
-  > tmp/readme/main.stet
-stet build tmp/readme/main.stet -o tmp/readme/main
-printed=$(timeout 10 tmp/readme/main) || { echo "the example didn't finish"; exit 1; }
-test "$printed" = "out of range"
+status=0
+
+# Takes the positions that the radio hears, as a condition, and how the example's output starts.
+check() {
+  sed -n '/^```stet$/,/^```$/p' README.md \
+    | sed -e '/^```/d' -e 's|radio/spinal|spinal|' -e 's|receiver.receive(|carry(edit receiver, |' \
+    > tmp/readme/main.stet
+  cat >> tmp/readme/main.stet <<END
+
+fn carry(edit receiver: Receiver, from: u64, levels: [i16]) {
+  for offset, level in levels {
+    position = from + u64(offset)
+    if $1 { receiver.receive(position, [level]) }
+  }
+}
+END
+  stet build tmp/readme/main.stet -o tmp/readme/main || exit 1
+  case $(timeout 10 tmp/readme/main) in
+    "$2"*) ;;
+    *) echo "hearing $1, the example didn't print \"$2\""; status=1 ;;
+  esac
+}
+
+check "position >= 0" "Bring 22 mm fittings"
+check "position % 72 < 36" "Bring 22 mm fittings"
+check "position % 4 == 3" "Bring 22 mm fittings"
+check "position >= 5000" "Bring 22 mm fittings"
+check "position < 10" "out of range"
+check "position >= 1_000_000" "out of range"
+exit $status
