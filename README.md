@@ -14,16 +14,20 @@ import radio/spinal { Receiver, Sender }
 fn main() {
   message = "Bring 22 mm fittings"
   sender = Sender(message)
-  var receiver = Receiver(message.size)
-  while receiver.levels_heard < 10_000 {  // When to give up is your choice.
+  var receiver = Receiver(message.size), sent: u64 = 0
+  loop {
     match receiver.decode() {
       :delivered(bytes) => {
         Console.print("{bytes.utf8_lossy()}, in {receiver.levels_heard} levels")
         return
       }
       :needs_more(request) => {
-        levels = sender.levels(request.from, request.count)
-        receiver.receive(request.from, levels)  // Your radio goes between these two lines.
+        if sent >= 10_000 { break }  // When to give up is your choice.
+
+        // Move on to new positions, since any that were lost may be lost again.
+        levels = sender.levels(sent, request.count)
+        receiver.receive(sent, levels)  // Your radio goes between these two lines.
+        sent += u64(request.count)
       }
     }
   }
@@ -114,4 +118,5 @@ The proofs stop here:
 - That with nothing lost, 32-byte messages average at least 3.23 bits a level at 25 dB, 1.85 at 15 dB and 0.75 at 5 dB (checks/rate.stet).
 - That with nothing lost, messages of 3, 20 and 45 bytes together take at most 5% more levels or decoding work than if every pass went in the same order, at each of those ratios (checks/fixed_order.stet). The work is counted, and isn't timed.
 - That an attempt at 32 KiB takes at most twice as long for each byte as one at 512 bytes (checks/long_message.stet).
+- That the example above delivers or gives up, over radios that lose levels (test/readme.sh).
 - That a receiver still gets its message after starting afresh. The test begins near the limit, and doesn't send 4 billion levels.
