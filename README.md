@@ -44,8 +44,10 @@ fn main() {
 | `receiver.receive(from, levels)` | Takes in a burst of i16s. Bursts may be lost, out of order or sent again. |
 | `receiver.decode()` | Returns `:delivered(bytes)` or `:needs_more(request)`. |
 
-Your link has three jobs:
-- Carry the message's size and each burst's position. Check a size before you use it, since decoding takes about `8 * limit` bytes of memory for each byte of the message.
+Your link has five jobs:
+- Carry the message's size and each burst's position.
+- Check a size or a request's count that came over the air, since a huge one ends the program. Decoding takes about `size * (8 * limit + 200) + 300 * limit` bytes of memory.
+- Keep messages apart. A level doesn't say which message it's from, so a late burst of an earlier one of the same size can deliver that again.
 - Scale what's heard back to the sender's range, as a gain control does.
 - Leave out samples that a spark has swamped. Distances are squared, so one sample that's far louder than the usual noise can take hundreds of passes to outweigh.
 
@@ -105,7 +107,7 @@ These follow a level from `receive` to the message that `decode` delivers, for e
 
 The proofs stop here:
 - They don't say that either case of delivery ever comes about. That depends on the hashes and the noise, and is only tested.
-- A wrong guess can still pass the checksum by chance, about `limit` times in 2^32 attempts, which is once in 17 million at the default limit. The checksum is checked on every delivery.
+- A wrong guess can still pass the checksum by chance, about `limit` times in 2^32 attempts, which is once in 17 million at the default limit. A noisy message takes tens of attempts, so at 50 each, about one message in 340,000 is wrong. The checksum is checked on every delivery.
 - A receiver keeps each level in 8 bytes or more, so one that never gives up can run out of memory. `Receiver(size)` can also panic or run out of memory if the size is absurd, so check it first.
 - The claims use the code's own hashes and order of steps, so they'd still hold if those changed at both ends.
 - They take Stet's standard library, including its CRC-32C, to do what it claims.

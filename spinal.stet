@@ -54,7 +54,8 @@ pub fn Sender.levels(self, from: Position, count: Size) -> List<Level> {
   List.filled_by(count, offset => @level(from +% u64(offset)))
 }
 
-// The most guesses that a decoder may hold. With more it needs fewer levels, and more time.
+// The most guesses that a decoder may hold. With more it needs fewer levels and more time, and a
+// wrong guess is likelier to pass the checksum.
 pub type GuessLimit = beam.Limit
 
 // The levels that a receiver would like next.
@@ -83,8 +84,8 @@ pub type Receiver {
   claim @cost_ceiling == beam.ceiling_of_steps(@heard) and @cost_ceiling == ceiling_of(@arrivals)
   claim @levels_heard * (1 << 14) <= @cost_ceiling
 
-// Makes a receiver for a message of this many bytes. Decoding takes about 8 bytes of memory for
-// each guess and each byte of the message, so check a size that came from outside.
+// Makes a receiver for a message of this many bytes. Decoding takes about `8 * limit + 200` bytes
+// of memory for each of those, and 300 for each guess, so check a size that came from outside.
 pub fn Receiver.new(message_size: Size, limit: GuessLimit = 256) -> Receiver {
   claim result.message_size() == message_size and result.limit == limit
   claim result.arrivals.is_empty()
