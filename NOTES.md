@@ -1,7 +1,9 @@
 # Notes
 
 ## Open questions
-- Does rule 6 cover memory? A receiver keeps every level that it hears, so an endless stream uses memory up unless the caller gives up first. A cap would stop the weakest signals getting through, against rule 5, so for now there's none.
+- Does rule 6 cover memory? A receiver keeps every level that it hears, so an endless stream uses memory up unless the caller gives up first. A cap would stop the weakest signals getting through, against rule 5, so for now there's none. Nor is there one on a message's size or a request's count, so a link that passes on a damaged one, such as 10^12, ends the program. Those could be limits that the caller sets.
+- Should the receiver cope with a spark by itself? For now that's the link's job. At 25 dB, 20 bytes take about 46 levels, but one sample of 1,000 makes that 130 to 800, and one of 32,767 makes it 1,000 to 24,000. Clipping what's heard would bound the harm, but would cost levels on the weakest signals, where ordinary noise is that loud.
+- May the levels on the air change again, to suit every size? At some sizes, part of a pass leaves runs of neighboring steps unheard. With no noise, 62 bytes take about 129 levels, while 64 bytes take 78. At 25 dB, 200 bytes take 18% more than 199 or 201. Choosing the hop in src/schedule.stet by how evenly it spreads should mend that, but old and new handsets couldn't hear each other.
 
 ## Rules that must always hold
 1. The decoder never holds more guesses than my limit. The scratch prices of a guess's branches don't count.

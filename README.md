@@ -84,6 +84,8 @@ These are means for 32-byte messages with 256 guesses, in Gaussian noise, on one
 
     stet build bench/main.stet -o tmp/bench && tmp/bench
 
+On the clearest signals, some sizes take two thirds more levels than their neighbors do.
+
 Time grows in proportion to the size and the limit. At 15 dB, 1,500 bytes take under a second in all, and 64 KiB take 140 MB and about half a minute, so cut long data into packets.
 
 ## On the air
