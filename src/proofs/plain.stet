@@ -49,6 +49,8 @@ pub proof fn picks_are_kept(
 
   kept_in_order(heard, limit, step)
   continuations_in_order(kept(heard, limit, step), step)
+
+  // The rivals are in dictionary order, so a tie between them goes to the lower branch.
   prove every one in 0..rivals.size {
     every other in 0..rivals.size {
       beats(rivals[one], rivals[other], heard) == wins(prices, one, other)

@@ -34,9 +34,7 @@ spec fn is_best_so_far(winner: Winner?, tried: [List<Chunk>], heard: [List<Sampl
 
 proof fn comes_after_the_rest(guesses: [List<Chunk>], at: Int) {
   require plain.in_dictionary_order(guesses), 0 <= at < guesses.size
-  claim every earlier in 0..=at { not plain.comes_first(guesses[at], guesses[earlier]) } by {
-    plain.order_is_strict(guesses[at], guesses[earlier])
-  }
+  claim every earlier in 0..=at { not plain.comes_first(guesses[at], guesses[earlier]) }
 }
 
 // Whether these are the chunks of a frame that passes.
