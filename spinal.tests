@@ -41,6 +41,13 @@ test "a new receiver asks for one level for each byte of the frame" {
   expect Receiver(0).decode() == :needs_more(Request { from: 0, count: 4 })
 }
 
+test "a receiver that's one level short of trying still asks for a sixteenth more" {
+  var receiver = Receiver(62), rng = random.new(1)
+  expect receiver.decode() == :needs_more(Request { from: 0, count: 66 })
+  receiver.receive(0, Sender(rng.bytes(62)).levels(0, 65))
+  expect receiver.decode() == :needs_more(Request { from: 65, count: 5 })
+}
+
 test "a request starts after the furthest burst, and is for a sixteenth more" {
   var receiver = Receiver(6, limit: 4)
   receiver.receive(500, List.filled(100, Level(0)))

@@ -1,4 +1,6 @@
 // Transfers to a handset that only listens at regular intervals.
+import random
+
 import ./handset { Listening }
 
 const burst_pipe = "Burst pipe at 14 Mill Lane, No 2"
@@ -21,6 +23,18 @@ test "a handset that hears 8 levels in every 24 gets its message" {
 test "a handset that hears every fourth level gets its message" {
   listening = Listening { burst: 1, period: 4, first: each(0, 1, 2, 3) }
   expect listening.decode_after(192, "stopcock") == :delivered("stopcock")
+}
+
+test "a handset that hears 16 levels in every 64 gets a random message" {
+  var rng = random.new(each(0..20))
+  message = rng.bytes(28)
+  expect Listening { burst: 16, period: 64 }.decode_after(512, message) == :delivered(message)
+}
+
+test "a handset that hears 36 levels in every 72 gets a random message" {
+  var rng = random.new(each(0..20))
+  message = rng.bytes(62)
+  expect Listening { burst: 36, period: 72 }.decode_after(1056, message) == :delivered(message)
 }
 
 test "a handset that hears half of each pass gets its message through noise" {
