@@ -1,4 +1,5 @@
 // Transfers over a link that loses nothing, and answers each request as asked.
+import parallel
 import random
 import spinal { Receiver, Sender }
 
@@ -9,8 +10,8 @@ pub data WrongMessage { message_size: Size, decibels: Int?, seed: Int }
 // Returns the mean number of levels that some random messages take. Without `decibels`, there's no
 // noise.
 pub fn mean_levels(message_size: Size, decibels: Int?, trials: Size) -> F64 {
-  F64(List.filled_by(trials, seed => levels_needed(message_size, decibels, seed)).sum())
-    / F64(trials)
+  needed = parallel.filled_by(trials, seed => levels_needed(message_size, decibels, seed))
+  F64(needed.sum()) / F64(trials)
 }
 
 fn levels_needed(message_size: Size, decibels: Int?, seed: Int) -> Size {

@@ -1,0 +1,32 @@
+// Checks that no size of message wastes a clear signal.
+import /tests/transfer
+
+const trials = 20
+
+// The most levels that messages of one size may take on average. Without `decibels`, there's no
+// noise.
+data Bound { message_size: Size, decibels: Int? = none, most: Int }
+
+data TooManyLevels { bound: Bound, mean: F64 }
+
+const examples = [
+  Bound { message_size: 0, most: 6 },
+  Bound { message_size: 32, most: 59 },
+  Bound { message_size: 62, most: 108 },
+  Bound { message_size: 64, most: 112 },
+  Bound { message_size: 92, most: 158 },
+  Bound { message_size: 200, most: 336 },
+  Bound { message_size: 1013, most: 1678 },
+  Bound { message_size: 221, decibels: 25, most: 551 },
+  Bound { message_size: 234, decibels: 25, most: 583 },
+  Bound { message_size: 1013, decibels: 25, most: 2491 },
+]
+
+fn check(bound: Bound) {
+  mean = transfer.mean_levels(bound.message_size, bound.decibels, trials)
+  if mean > F64(bound.most) { fail TooManyLevels { bound, mean } }
+}
+
+fn main() {
+  for bound in examples { check(bound) }
+}
