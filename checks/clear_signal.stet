@@ -1,11 +1,12 @@
-// Checks that no size of message wastes a clear signal.
+// Checks that no size of message wastes a clear signal. This samples the sizes, and
+// slow/every_size.stet goes through them all.
 import /tests/transfer
 
 const trials = 20
 
 // The most levels that messages of one size may take on average. Without `decibels`, there's no
 // noise.
-data Bound { message_size: Size, decibels: Int? = none, most: Int }
+data Bound { message_size: Size, decibels: Int? = none, most: F64 }
 
 data TooManyLevels { bound: Bound, mean: F64 }
 
@@ -24,9 +25,17 @@ const examples = [
 
 fn check(bound: Bound) {
   mean = transfer.mean_levels(bound.message_size, bound.decibels, trials)
-  if mean > F64(bound.most) { fail TooManyLevels { bound, mean } }
+  if mean > bound.most { fail TooManyLevels { bound, mean } }
+}
+
+// Checks the two figures that README.md gives.
+pub fn check_size(message_size: Size) {
+  check(Bound { message_size, most: 1.65 * F64(message_size + 4) })
+  check(Bound { message_size, decibels: 25, most: 2.45 * F64(message_size + 4) })
 }
 
 fn main() {
   for bound in examples { check(bound) }
+  for message_size in 0..=50 { check_size(message_size) }
+  for message_size in [100, 150, 256, 500, 1500] { check_size(message_size) }
 }

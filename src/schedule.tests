@@ -18,6 +18,36 @@ test "an eighth of a pass reaches every quarter of the message" {
   expect Set.of(visited.map(step => step / 34)).size == 4
 }
 
+// The most neighboring steps that these levels leave unheard.
+fn longest_gap(schedule: Schedule, from: Size, count: Size) -> Int {
+  var is_heard = List.filled(schedule.steps, false), gap = 0, longest = 0
+  for step in steps_visited(schedule, from, count) { is_heard[step] = true }
+  for heard in is_heard {
+    gap = if heard { 0 } else { gap + 1 }
+    longest = max(longest, gap)
+  }
+
+  longest
+}
+
+// The sizes of message, up to 1,500 bytes, at which this much of a pass leaves a longer gap.
+fn uneven_sizes(pass: Size, percent: Size, allowed_gap: Size) -> List<Int> {
+  List.filled_by(1501, size => size).filter(size => {
+    steps = 2 * (size + 4)
+    longest_gap(Schedule(steps), pass * steps, (steps * percent).ceil_div(100)) > allowed_gap
+  })
+}
+
+// One long gap holds up the whole message, however well the rest was heard. With no noise, a
+// message is delivered about two thirds into its first pass, and at 25 dB, early in its second.
+test "part of a pass leaves no long gap, whatever the size" {
+  pass = each(0, 1)
+  expect uneven_sizes(pass, percent: 66, allowed_gap: 1).is_empty()
+  expect uneven_sizes(pass, percent: 50, allowed_gap: 2).is_empty()
+  expect uneven_sizes(pass, percent: 25, allowed_gap: 8).is_empty()
+  expect uneven_sizes(pass, percent: 16, allowed_gap: 18).is_empty()
+}
+
 type Steps = Int where 1 <= it <= 1000
 
 // Any loss that repeats, and lets something through, leaves one such series of positions. Periods
