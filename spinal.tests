@@ -19,8 +19,8 @@ test "the stream carries on past the last position" {
 // heard.
 test "the levels on the air stay the same from one release to the next" {
   expect Sender("tap").levels(0, 16)
-    == [99, -77, 24, -83, -114, -33, 102, 18, -101, -7, 99, -122, -8, -78, 118, -105]
-  expect Sender("tap").levels(1 << 40, 4) == [53, -32, 59, 29]
+    == [99, -33, 99, -77, 102, -122, 24, 18, -8, -83, -101, -78, -114, -7, -52, 101]
+  expect Sender("tap").levels(1 << 40, 4) == [59, 92, 85, 29]
 }
 
 // The levels of one pass.

@@ -2,7 +2,7 @@ fn steps_visited(schedule: Schedule, from: Size, count: Size) -> List<Int> {
   List.filled_by(count, offset => schedule.slot(u64(from + offset)).step)
 }
 
-expect steps_visited(Schedule(8), 0, 10) == [0, 3, 6, 1, 4, 7, 2, 5, 6, 1]
+expect steps_visited(Schedule(8), 0, 10) == [0, 5, 2, 7, 4, 1, 6, 3, 2, 7]
 
 test "a pass visits every step once" {
   (steps, pass) = (each(1..=150), each(0, 7))

@@ -23,11 +23,20 @@ fn plain_chunks(message: [u8]) -> List<u8> {
   concat([message, crc.crc32c(0, message).le_bytes()]).flat_map(byte => [byte >> 4, byte & 15])
 }
 
+// Of the spacings that give each step its own turn, this is the nearest to the golden ratio's two
+// whole neighbors. A tie goes to the lower.
+fn plain_spacing(steps: Int) -> Int {
+  golden = steps * 618_034 / 1_000_000
+  allowed = List.filled_by(steps, spacing => spacing).filter(spacing => spacing.gcd(steps) == 1)
+  allowed.min_by(spacing => max(golden - spacing, spacing - golden - 1)) else panic("1 is allowed")
+}
+
 fn plain_step(position: Int, steps: Int) -> Int {
-  var hop = steps * 618_034 / 1_000_000
-  while hop.gcd(steps) != 1 { hop -= 1 }
+  spacing = plain_spacing(steps)
   start = Int((i128(splitmix.mix(u64(position / steps))) * steps) >> 64)
-  (start + position) * hop % steps
+  var step = 0
+  while step * spacing % steps != (start + position) % steps { step += 1 }
+  step
 }
 
 data PlainGuess { cost: Int, chunks: List<u8> }
