@@ -41,7 +41,6 @@ fn spacing_for(steps: Size) -> Size {
   require steps >= 1
   claim result.gcd(steps) == 1
 
-  proof next_step_shares_no_factor(steps - 1, steps - 1, steps - 2, steps)
   var below = Int(i128(steps) * 618_034 / 1_000_000), above = below + 1
   while below > 1 and below.gcd(steps) != 1 {
     invariant above < steps or below <= 1  // It stops at `steps - 1`, if not before.
@@ -71,7 +70,6 @@ fn hop_for(spacing: Size, steps: Size) -> Size {
     invariant spacing * far_hop == far_laps * steps + far
     decreases near
 
-    proof remainder_shares_no_factor(near, far)
     hop = far_hop - i128(far / near) * near_hop
     spec laps = far_laps - far / near * near_laps - spacing * hop.floor_div(steps)
     spec far_laps = near_laps

@@ -63,16 +63,6 @@ spec fn share_no_factor(hop: Int, steps: Int) -> Bool {
   every factor in 2..=steps { hop % factor != 0 or steps % factor != 0 }
 }
 
-proof fn remainder_shares_no_factor(near: Size, far: Size) {
-  require near >= 1, near.gcd(far) == 1
-  claim (far % near).gcd(near) == 1
-
-  factor = (far % near).gcd(near)
-  times = far / near * (near / factor) + far % near / factor
-  prove far == times * factor
-  division_is_unique(far, factor, times, 0)
-}
-
 // If some hops end on the very next step, then a factor of both the hop and the steps divides 1.
 proof fn next_step_shares_no_factor(hops: Size, hop: Size, laps: Int, steps: Size) {
   require steps >= 1, hops * hop == laps * steps + 1
