@@ -36,7 +36,7 @@ pub fn Schedule.new(steps: Size) -> Schedule {
 
 // Returns how many levels apart to send neighboring steps. If that shared a factor with the number
 // of steps, some would have to share a position. This looks on both sides of the golden ratio, as
-// one side alone can stray as far as 3/5, which sends every fifth step in a bunch.
+// one side alone strays further, and a long frame is spread badly near a simple fraction like 3/5.
 fn spacing_for(steps: Size) -> Size {
   require steps >= 1
   claim result.gcd(steps) == 1
