@@ -51,7 +51,7 @@ Your link has five jobs:
 - Scale what's heard back to the sender's range, as a gain control does.
 - Leave out samples that a spark has swamped. Distances are squared, so one sample that's far louder than the usual noise can take hundreds of passes to outweigh.
 
-The demo sends a job to a plumber through simulated noise. It takes 104 levels in the street, and 2,920 in the basement.
+The demo sends a job to a plumber through simulated noise. It takes 111 levels in the street, and 3,297 in the basement.
 
     stet build demo/main.stet -o tmp/demo && tmp/demo
 
@@ -77,20 +77,24 @@ These are means for 32-byte messages with 256 guesses, in Gaussian noise, on one
 
 | Signal to noise | Bits a level | Shannon's limit | Last `decode` | All of a message's `decode`s |
 |-:|-:|-:|-:|-:|
-| 25 dB | 3.37 | 4.15 | 0.4 ms | 4 ms |
-| 15 dB | 1.94 | 2.51 | 0.4 ms | 8 ms |
-| 5 dB | 0.79 | 1.03 | 0.5 ms | 14 ms |
+| 25 dB | 3.30 | 4.15 | 0.4 ms | 4 ms |
+| 15 dB | 1.99 | 2.51 | 0.4 ms | 7 ms |
+| 5 dB | 0.80 | 1.03 | 0.5 ms | 14 ms |
 | -5 dB | 0.14 | 0.20 | 1.0 ms | 35 ms |
 
     stet build bench/main.stet -o tmp/bench && tmp/bench
 
-On the clearest signals, some sizes take two thirds more levels than their neighbors do.
+No size of message is unlucky, so there's no need to pad one. From 0 to 1,500 bytes, with the default limit, nothing lost and each request answered as asked, random messages take on average at most:
+- `1.65 * (size + 4)` levels with no noise
+- `2.45 * (size + 4)` levels at 25 dB
 
-Time grows in proportion to the size and the limit. At 15 dB, 1,500 bytes take under a second in all, and 64 KiB take 140 MB and about half a minute, so cut long data into packets.
+That's tested, and isn't proved. slow/every_size.stet checks both figures at every one of those sizes, with 20 random messages each, and is run by hand. The usual tests do the same for each size up to 50 bytes and a few larger ones (checks/clear_signal.stet). They also check, at every size, that part of a pass leaves no long run of states unheard, which is what would make a size unlucky (src/schedule.tests).
+
+Time grows in proportion to the size and the limit. At 15 dB, 1,500 bytes take under a second in all, and 64 KiB take 140 MB and about 20 seconds, so cut long data into packets.
 
 ## On the air
 
-A frame is the message and its CRC-32C (src/frame.stet). Each half byte gives a 32-bit state, and each state gives one level in each *pass* (src/chain.stet). A pass visits the states in a scattered order, and a hash of its number picks where it starts (src/schedule.stet). None of this is secret or signed, so anyone can read or forge a message.
+A frame is the message and its CRC-32C (src/frame.stet). Each half byte gives a 32-bit state, and each state gives one level in each *pass* (src/chain.stet). A pass visits the states in a scattered order, each about 0.618 of a pass after its neighbor, and a hash of its number picks where it starts (src/schedule.stet). None of this is secret or signed, so anyone can read or forge a message.
 
 ## What's proved
 
@@ -119,8 +123,10 @@ The proofs stop here:
 - That the levels on the air stay the same, and that the hashes mix well. Both ends are compared with a slow, plain model, attempt by attempt, including scattered bursts and two senders at once.
 - That messages get through noise, interference and loss, whether random or regular, and take fewer levels when the signal is clearer. So is the reason that regular loss can't shut one out, which is that evenly spaced positions reach every step.
 - How many levels a request asks for, that the first starts at 0, and that nothing is decoded before `size + 4` levels.
+- That no size of message is unlucky, as above.
 - That with nothing lost, 32-byte messages average at least 3.23 bits a level at 25 dB, 1.85 at 15 dB and 0.75 at 5 dB (checks/rate.stet).
 - That with nothing lost, messages of 3, 20 and 45 bytes together take at most 5% more levels or decoding work than if every pass went in the same order, at each of those ratios (checks/fixed_order.stet). The work is counted, and isn't timed.
 - That an attempt at 32 KiB takes at most twice as long for each byte as one at 512 bytes (checks/long_message.stet).
+- That making a sender and a receiver takes at most a fiftieth as long as one attempt, at 1,500 bytes and at 64 KiB, with the default limit (checks/setup_time.stet).
 - That the example above delivers or gives up, over radios that lose levels (test/readme.sh).
 - That a receiver still gets its message after starting afresh. The test begins near the limit, and doesn't send 4 billion levels.
