@@ -15,6 +15,7 @@ import ./src/frame { Chunk }
 import ./src/plain
 import ./src/schedule { Schedule }
 import ./src/search
+import ./src/trust
 
 // A signal level. Those that are sent run from -128 to 127, and the rest of the range leaves room
 // for noise in those that are heard.
@@ -115,14 +116,14 @@ pub fn Receiver.receive(edit self, from: Position, levels: [Level]) {
 
     spec next = Arrival { position: from +% u64(offset), level }
     prove old @arrivals + arrivals_of(from, levels)[..offset + 1] == so_far + [next]
-    prove ceiling_of(so_far + [next]) == ceiling_of(so_far) + beam.worst_cost(level)
-    if Cost.of(@cost_ceiling + beam.worst_cost(level)) is none { @forget() }
+    prove ceiling_of(so_far + [next]) == ceiling_of(so_far) + beam.worst_cost(level, trust.unknown)
+    if Cost.of(@cost_ceiling + beam.worst_cost(level, trust.unknown)) is none { @forget() }
     @hear(from +% u64(offset), level)
   }
 }
 
 inline fn Receiver.hear(edit self, position: Position, level: Level) {
-  proved require @cost_ceiling + beam.worst_cost(level) < 1 << 62
+  proved require @cost_ceiling + beam.worst_cost(level, trust.unknown) < 1 << 62
   claim @arrivals == old @arrivals + [Arrival { position, level }]
   claim @heard.size == old @heard.size and @limit == old @limit
   claim never panics
@@ -131,7 +132,7 @@ inline fn Receiver.hear(edit self, position: Position, level: Level) {
   @heard[slot.step].push(Sample { key: chain.pass_key(slot.pass), level })
   proof filed_once(@arrivals, Arrival { position, level }, @schedule)
   @arrivals = proof_only(@arrivals + [Arrival { position, level }])
-  @cost_ceiling += beam.worst_cost(level)
+  @cost_ceiling += beam.worst_cost(level, trust.unknown)
   if @levels_heard == 0 or not schedule.is_before(position, @next) { @next = position +% 1 }
   @levels_heard += 1
 }

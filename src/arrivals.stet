@@ -3,6 +3,7 @@
 import ./beam { Sample }
 import ./chain { State }
 import ./schedule { Position, Schedule }
+import ./trust
 
 // A level as it was heard, and the position that it was sent at.
 pub data Arrival { position: Position, level: i16 }
@@ -40,7 +41,7 @@ pub spec fn ceiling_of(arrivals: [Arrival]) -> Int {
     prove result <= 32_896 * 32_896 * arrivals.size
   }
 
-  arrivals.sum(arrival => beam.worst_cost(arrival.level))
+  arrivals.sum(arrival => beam.worst_cost(arrival.level, trust.unknown))
 }
 
 // The levels that were sent from one step of the chain, each with the key of its own pass.
@@ -55,7 +56,8 @@ pub spec fn samples_of(step: Int, arrivals: [Arrival], order: Schedule) -> List<
 pub proof fn filed_once(arrivals: [Arrival], next: Arrival, order: Schedule) {
   spec slot = order.slot(next.position)
   spec sample = Sample { key: chain.pass_key(slot.pass), level: next.level }
-  claim ceiling_of(arrivals + [next]) == ceiling_of(arrivals) + beam.worst_cost(next.level)
+  claim ceiling_of(arrivals + [next])
+    == ceiling_of(arrivals) + beam.worst_cost(next.level, trust.unknown)
   claim every step in 0..order.steps {
     samples_of(step, arrivals + [next], order)
       == samples_of(step, arrivals, order) + if step == slot.step { [sample] } else { [] }

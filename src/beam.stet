@@ -3,20 +3,20 @@
 import ./chain { State }
 import ./cheapest { Cost }
 import ./frame { Chunk, chunk_values }
+import ./trust { Noise }
 
 // The most guesses to hold. Beyond 2^28, their branches couldn't be numbered in 32 bits.
 pub type Limit = Int where 1 <= it <= 1 << 28
 
-// A level as it was heard, and the key of the pass that it was sent in.
-pub data Sample { key: u32, level: i16 }
+// A level as it was heard, the key of the pass that it was sent in, and the noise that it met.
+pub data Sample { key: u32, level: i16, noise: Noise = trust.unknown }
 
 // The most that a level can add to a guess's cost, whatever the guess would have sent.
-pub fn worst_cost(level: i16) -> Int {
-  claim result == (Int(level).abs() + 128) * (Int(level).abs() + 128)
+pub fn worst_cost(level: i16, noise: Noise) -> Int {
+  claim result == trust.cost(Int(level).abs() + 128, noise)
   claim 1 << 14 <= result <= 32_896 * 32_896
 
-  gap = Int(level).abs() + 128
-  gap * gap
+  trust.of(noise).price(u32(level.abs()) + 128)
 }
 
 // One way to continue a guess: 16 times the guess's position, plus the next chunk. Guesses are
@@ -53,7 +53,11 @@ pub fn Beam.advance(edit self, samples: [Sample]) -> List<Branch> {
   }
 
   @prices.grow_to(chunk_values * @guesses.size, 0)
-  price_branches(@guesses, samples, edit @prices)
+  if samples.all(sample => sample.noise == trust.unknown) {
+    price_branches(@guesses, samples, edit @prices)
+  } else {
+    price_branches_by_trust(@guesses, samples, edit @prices)
+  }
 
   var kept = List.filled(min(@limit, @prices.size), Branch(0))
   cheapest.pick(@prices, edit kept)
@@ -69,16 +73,42 @@ pub fn parent_of(branch: Branch) -> Int { branch / chunk_values }
 
 pub fn chunk_of(branch: Branch) -> Chunk { Chunk(branch % chunk_values) }
 
+// Sets each branch's price to its guess's cost, plus what each sample adds. The 16 branches of a
+// guess run side by side, one in each lane.
+simd fn price_branches_by_trust(guesses: [Guess], samples: [Sample], edit prices: [Cost]) {
+  require prices.size == chunk_values * guesses.size
+  proved require have_room(guesses, samples)
+  claim are_prices(prices, guesses, samples)
+  claim never panics
+
+  for parent, guess in guesses {
+    invariant every branch in 0..16 * parent { prices[branch] == price(guesses, branch, samples) }
+
+    var states = [State(0); chunk_values], totals = [Int(guess.cost); chunk_values]
+    for lane in 0..chunk_values { states[lane] = chain.advance(guess.state, Chunk(lane)) }
+    for sample in samples {
+      trusted = trust.of(sample.noise)
+      for lane in 0..chunk_values {
+        gap = (i32(sample.level) - chain.level(states[lane], sample.key)).abs()
+        totals[lane] += trusted.price(gap)
+      }
+    }
+
+    for lane in 0..chunk_values { prices[chunk_values * parent + lane] = totals[lane] }
+  }
+}
+
 // A squared distance is heard^2 + sent * (sent - 2 * heard). The first term is the same for every
 // branch. The second, the cross term, is under 2^24, so this many of them can be summed in 32-bit
 // lanes.
 const batch_size = 128
 
-// Sets each branch's price to its guess's cost, plus the squared distance from its levels to the
-// samples. The 16 branches of a guess run side by side, one in each lane.
+// Sets the same prices more quickly, where no sample has a figure and so each adds its squared
+// distance.
 simd fn price_branches(guesses: [Guess], samples: [Sample], edit prices: [Cost]) {
   require prices.size == chunk_values * guesses.size
   proved require have_room(guesses, samples)
+  proved require every sample in samples { sample.noise == trust.unknown }
   claim are_prices(prices, guesses, samples)
   claim never panics
 
@@ -150,10 +180,7 @@ spec fn price(guesses: [Guess], branch: Int, samples: [Sample]) -> Int {
 pub spec fn distance(state: State, samples: [Sample]) -> Int {
   claim result >= 0
 
-  samples.sum(sample => {
-    gap = sample.level - chain.level(state, sample.key)
-    gap * gap
-  })
+  samples.sum(sample => trust.cost(sample.level - chain.level(state, sample.key), sample.noise))
 }
 
 spec fn cross_terms(state: State, samples: [Sample]) -> Int {
@@ -167,7 +194,7 @@ spec fn cross_terms(state: State, samples: [Sample]) -> Int {
 pub spec fn ceiling(samples: [Sample]) -> Int {
   claim result >= 0
 
-  samples.sum(sample => worst_cost(sample.level))
+  samples.sum(sample => worst_cost(sample.level, sample.noise))
 }
 
 pub spec fn ceiling_of_steps(heard: [List<Sample>]) -> Int {

@@ -40,8 +40,7 @@ pub fn of(noise: Noise) -> Trust {
   Trust { weight: (1 << 24) / (figure * figure), reach: 6 * figure }
 }
 
-// Returns what a level that was heard adds to the cost of a guess that would have sent `sent`.
-pub inline fn Trust.price(self, heard: i16, sent: i32) -> u32 {
-  counted = min((i32(heard) - sent).abs(), @reach)
+pub inline fn Trust.price(self, gap: u32) -> u32 {
+  counted = min(gap, @reach)
   @weight * (counted * counted)
 }

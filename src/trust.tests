@@ -1,4 +1,6 @@
-fn added(heard: i16, figure: Figure?, sent: i8) -> Int { of(noise_of(figure)).price(heard, sent) }
+fn added(heard: i16, figure: Figure?, sent: i8) -> Int {
+  of(noise_of(figure)).price((i32(heard) - sent).abs())
+}
 
 test added {
   100, 13, 100       => 0
