@@ -15,7 +15,7 @@ import ./src/frame { Chunk }
 import ./src/plain
 import ./src/schedule { Schedule }
 import ./src/search
-import ./src/trust
+import ./src/trust { Noise }
 
 // A signal level. Those that are sent run from -128 to 127, and the rest of the range leaves room
 // for noise in those that are heard.
@@ -23,6 +23,10 @@ pub type Level = i16
 
 // A level's place in a message's stream, counting from 0. After 2^64 levels it wraps around.
 pub type Position = schedule.Position
+
+// The root mean square of a burst's noise, on the sender's scale: 4 at 25 dB, 13 at 15 dB and 416
+// at -15 dB. A figure of 0 counts as 1, and any over 4,096 counts as 4,096.
+pub type NoiseFigure = trust.Figure
 
 // Makes the levels of one message. It never changes, so it can answer requests in any order.
 pub type Sender { spine: List<chain.State>, schedule: Schedule } where spine.size == schedule.steps
@@ -67,6 +71,7 @@ pub type Outcome = delivered(List<u8>) | needs_more(Request)
 // Gathers the levels of one message, and decodes them.
 pub type Receiver {
   limit: GuessLimit,
+  usual_figure: NoiseFigure?,
   schedule: Schedule,
   // All that has been heard, in order. This is only for claims, and takes no memory.
   arrivals: ProofOnly<List<Arrival>> = proof_only([]),
@@ -87,58 +92,78 @@ pub type Receiver {
 
 // Makes a receiver for a message of this many bytes. Decoding takes about `8 * limit + 200` bytes
 // of memory for each of those, and 300 for each guess, so check a size that came from outside.
-pub fn Receiver.new(message_size: Size, limit: GuessLimit = 256) -> Receiver {
+//
+// `usual_figure` stands for the noise of any burst that has no figure of its own.
+pub fn Receiver.new(
+  message_size: Size,
+  limit: GuessLimit = 256,
+  usual_figure: NoiseFigure? = none,
+) -> Receiver {
   claim result.message_size() == message_size and result.limit == limit
-  claim result.arrivals.is_empty()
+  claim result.usual_figure == usual_figure and result.arrivals.is_empty()
 
   steps = frame.chunk_count(message_size)
-  Receiver { limit, schedule: Schedule(steps), heard: List.filled(steps, List<Sample>()) }
+  Receiver {
+    limit,
+    usual_figure,
+    schedule: Schedule(steps),
+    heard: List.filled(steps, List<Sample>()),
+  }
 }
 
 // Takes in a burst of levels, the first of which was sent at position `from`. They have to be on
 // the sender's scale. Bursts may be lost, out of order or sent again.
 //
+// The higher a burst's `figure`, the less its levels count, and a gap of over six figures counts
+// as six. A figure is taken on trust, so one that's far too small can stop a message. Levels that
+// have none, their own or the usual one, are trusted least, and count however loud they are.
+//
 // If a cost could no longer fit in 62 bits, the receiver forgets what it has heard and starts
 // afresh. That takes over 4 billion levels, even if all are as loud as can be.
-pub fn Receiver.receive(edit self, from: Position, levels: [Level]) {
-  spec all = old @arrivals + arrivals_of(from, levels)
+pub fn Receiver.receive(edit self, from: Position, levels: [Level], figure: NoiseFigure? = none) {
+  spec burst = arrivals_of(from, levels, figure else old @usual_figure)
+  spec all = old @arrivals + burst
   claim if all.size <= 4_000_000_000 or ceiling_of(all) < 1 << 62 { @arrivals == all }
   claim @arrivals.size <= all.size and @arrivals == all[all.size - @arrivals.size..]
   claim @message_size() == (old self).message_size() and @limit == old @limit
+  claim @usual_figure == old @usual_figure
   claim never panics
   claim terminates
 
+  noise = trust.noise_of(figure else @usual_figure)
   for offset, level in levels {
-    spec so_far = old @arrivals + arrivals_of(from, levels)[..offset]
+    spec so_far = old @arrivals + burst[..offset]
 
     invariant if ceiling_of(so_far) < 1 << 62 { @arrivals == so_far }
     invariant @arrivals.size <= so_far.size and @arrivals == so_far[so_far.size - @arrivals.size..]
 
-    spec next = Arrival { position: from +% u64(offset), level }
-    prove old @arrivals + arrivals_of(from, levels)[..offset + 1] == so_far + [next]
-    prove ceiling_of(so_far + [next]) == ceiling_of(so_far) + beam.worst_cost(level, trust.unknown)
-    if Cost.of(@cost_ceiling + beam.worst_cost(level, trust.unknown)) is none { @forget() }
-    @hear(from +% u64(offset), level)
+    spec next = Arrival { position: from +% u64(offset), level, noise }
+    prove old @arrivals + burst[..offset + 1] == so_far + [next]
+    prove ceiling_of(so_far + [next]) == ceiling_of(so_far) + beam.worst_cost(level, noise)
+    if Cost.of(@cost_ceiling + beam.worst_cost(level, noise)) is none { @forget() }
+    @hear(from +% u64(offset), level, noise)
   }
 }
 
-inline fn Receiver.hear(edit self, position: Position, level: Level) {
-  proved require @cost_ceiling + beam.worst_cost(level, trust.unknown) < 1 << 62
-  claim @arrivals == old @arrivals + [Arrival { position, level }]
+inline fn Receiver.hear(edit self, position: Position, level: Level, noise: Noise) {
+  proved require @cost_ceiling + beam.worst_cost(level, noise) < 1 << 62
+  claim @arrivals == old @arrivals + [Arrival { position, level, noise }]
   claim @heard.size == old @heard.size and @limit == old @limit
+  claim @usual_figure == old @usual_figure
   claim never panics
 
   slot = @schedule.slot(position)
-  @heard[slot.step].push(Sample { key: chain.pass_key(slot.pass), level })
-  proof filed_once(@arrivals, Arrival { position, level }, @schedule)
-  @arrivals = proof_only(@arrivals + [Arrival { position, level }])
-  @cost_ceiling += beam.worst_cost(level, trust.unknown)
+  @heard[slot.step].push(Sample { key: chain.pass_key(slot.pass), level, noise })
+  proof filed_once(@arrivals, Arrival { position, level, noise }, @schedule)
+  @arrivals = proof_only(@arrivals + [Arrival { position, level, noise }])
+  @cost_ceiling += beam.worst_cost(level, noise)
   if @levels_heard == 0 or not schedule.is_before(position, @next) { @next = position +% 1 }
   @levels_heard += 1
 }
 
 fn Receiver.forget(edit self) {
   claim @arrivals.is_empty() and @heard.size == old @heard.size and @limit == old @limit
+  claim @usual_figure == old @usual_figure
 
   @heard = List.filled(@heard.size, List<Sample>())
   @arrivals = proof_only([])

@@ -124,3 +124,20 @@ test "a receiver starts afresh rather than let a cost overflow" {
   expect receiver.levels_heard == 120
   expect receiver.decode() == delivery_of("boiler")
 }
+
+test "a receiver that starts afresh keeps its usual figure" {
+  spark = 603_976_932
+  var receiver = Receiver {
+    ..Receiver(6, limit: 4, usual_figure: 13),
+    cost_ceiling: (1 << 62) - 1 - 30 * spark,
+  }
+
+  receiver.receive(0, List.filled(30, Level(32_767)))
+  expect receiver.levels_heard == 30
+
+  // Without a figure, these sparks would swamp the clean levels.
+  receiver.receive(30, List.filled(100, Level(32_767)))
+  receiver.receive(130, Sender("boiler").levels(130, 120))
+  expect receiver.levels_heard == 220
+  expect receiver.decode() == delivery_of("boiler")
+}

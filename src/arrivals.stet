@@ -3,20 +3,25 @@
 import ./beam { Sample }
 import ./chain { State }
 import ./schedule { Position, Schedule }
-import ./trust
+import ./trust { Figure, Noise }
 
-// A level as it was heard, and the position that it was sent at.
-pub data Arrival { position: Position, level: i16 }
+// A level as it was heard, the position that it was sent at, and the noise that it met.
+pub data Arrival { position: Position, level: i16, noise: Noise }
 
-// The levels of a burst, each with its own position.
-pub spec fn arrivals_of(from: Position, levels: [i16]) -> List<Arrival> {
+// The levels of a burst, each with its own position and the burst's figure.
+pub spec fn arrivals_of(from: Position, levels: [i16], figure: Figure?) -> List<Arrival> {
+  spec noise = trust.noise_of(figure)
   claim result.size == levels.size
   claim every offset, arrival in result {
-    arrival == Arrival { position: from +% u64.wrap(offset), level: levels[offset] }
+    arrival == Arrival { position: from +% u64.wrap(offset), level: levels[offset], noise }
   }
 
   range_list(0, levels.size).map(offset => {
-    Arrival { position: from +% u64.wrap(offset), level: levels[offset] }
+    Arrival {
+      position: from +% u64.wrap(offset),
+      level: levels[offset],
+      noise: trust.noise_of(figure),
+    }
   })
 }
 
@@ -41,23 +46,27 @@ pub spec fn ceiling_of(arrivals: [Arrival]) -> Int {
     prove result <= 32_896 * 32_896 * arrivals.size
   }
 
-  arrivals.sum(arrival => beam.worst_cost(arrival.level, trust.unknown))
+  arrivals.sum(arrival => beam.worst_cost(arrival.level, arrival.noise))
 }
 
 // The levels that were sent from one step of the chain, each with the key of its own pass.
 pub spec fn samples_of(step: Int, arrivals: [Arrival], order: Schedule) -> List<Sample> {
   opaque
   arrivals.filter(arrival => order.slot(arrival.position).step == step).map(arrival => {
-    Sample { key: chain.pass_key(order.slot(arrival.position).pass), level: arrival.level }
+    Sample {
+      key: chain.pass_key(order.slot(arrival.position).pass),
+      level: arrival.level,
+      noise: arrival.noise,
+    }
   })
 }
 
 // A new level joins the samples of its own step, and of no other.
 pub proof fn filed_once(arrivals: [Arrival], next: Arrival, order: Schedule) {
   spec slot = order.slot(next.position)
-  spec sample = Sample { key: chain.pass_key(slot.pass), level: next.level }
+  spec sample = Sample { key: chain.pass_key(slot.pass), level: next.level, noise: next.noise }
   claim ceiling_of(arrivals + [next])
-    == ceiling_of(arrivals) + beam.worst_cost(next.level, trust.unknown)
+    == ceiling_of(arrivals) + beam.worst_cost(next.level, next.noise)
   claim every step in 0..order.steps {
     samples_of(step, arrivals + [next], order)
       == samples_of(step, arrivals, order) + if step == slot.step { [sample] } else { [] }
@@ -88,7 +97,7 @@ pub proof fn no_distance_unless_one_differs(
     filed_once(earlier, last, order)
     prove arrivals == earlier + [last]
     slot = order.slot(last.position)
-    sample = Sample { key: chain.pass_key(slot.pass), level: last.level }
+    sample = Sample { key: chain.pass_key(slot.pass), level: last.level, noise: last.noise }
     prove (beam.distance(state, [sample]) > 0) == (last.level != chain.level(state, sample.key))
     prove distance
       == beam.distance(state, samples_of(step, earlier, order))

@@ -9,7 +9,7 @@ import ./trust { Noise }
 pub type Limit = Int where 1 <= it <= 1 << 28
 
 // A level as it was heard, the key of the pass that it was sent in, and the noise that it met.
-pub data Sample { key: u32, level: i16, noise: Noise = trust.unknown }
+pub data Sample { key: u32, level: i16, noise: Noise }
 
 // The most that a level can add to a guess's cost, whatever the guess would have sent.
 pub fn worst_cost(level: i16, noise: Noise) -> Int {

@@ -49,7 +49,7 @@ test "long runs of the loudest samples are priced exactly" {
 }
 
 test "the loudest samples with no figure aren't clipped beside one that has a figure" {
-  loud = List.filled(9, Sample { key: 7, level: each(-32_768, 32_767) })
+  loud = List.filled(9, Sample { key: 7, level: each(-32_768, 32_767), noise: trust.unknown })
   var beam = Beam(3)
   for _ in 0..2 {
     check_step(edit beam, loud + [Sample { key: 8, level: 100, noise: 13 }])

@@ -1,7 +1,8 @@
 // A slow, plain spinal code to compare the package with. It holds each guess as a whole list of
 // chunks, and sorts them all. It calls none of the package's code.
 import crc
-import spinal { GuessLimit, Level, Receiver, Sender }
+import random
+import spinal { GuessLimit, Level, NoiseFigure, Receiver, Sender }
 import splitmix
 
 import /demo/air { Air }
@@ -39,19 +40,28 @@ fn plain_step(position: Int, steps: Int) -> Int {
   step
 }
 
+data Heard { position: Int, level: Level, figure: NoiseFigure? }
+
+fn plain_cost(heard: Heard, sent: Int) -> Int {
+  gap = (heard.level - sent).abs()
+  figure = heard.figure else return gap.pow(2)
+  n = if figure == 0 { 1 } else if figure > 4096 { 4096 } else { Int(figure) }
+  2.pow(24) / n.pow(2) * min(gap, 6 * n).pow(2)
+}
+
 data PlainGuess { cost: Int, chunks: List<u8> }
 
-// Returns the message of each final guess whose checksum passes, best first. `heard` has each level
-// with its position.
-fn plain_decode(size: Size, limit: Size, heard: [(Int, Level)]) -> List<List<u8>> {
+// Returns the message of each final guess whose checksum passes, best first.
+fn plain_decode(size: Size, limit: Size, heard: [Heard]) -> List<List<u8>> {
   if heard.size < size + 4 { return [] }
   steps = 2 * (size + 4)
   var guesses: List<PlainGuess> = [PlainGuess { cost: 0, chunks: [] }]
   for step in 0..steps {
-    samples = heard.filter(((at, _)) => plain_step(at, steps) == step)
+    samples = heard.filter(sample => plain_step(sample.position, steps) == step)
     longer = guesses.flat_map(guess => List.filled_by(16, chunk => {
       chunks = guess.chunks + [u8(chunk)]
-      distance = samples.sum(((at, level)) => (level - plain_level(chunks, at / steps)).pow(2))
+      distance =
+        samples.sum(sample => plain_cost(sample, plain_level(chunks, sample.position / steps)))
       PlainGuess { cost: guess.cost + distance, chunks }
     }))
 
@@ -65,15 +75,23 @@ fn plain_decode(size: Size, limit: Size, heard: [(Int, Level)]) -> List<List<u8>
 }
 
 // A receiver and the plain one, which hear the same bursts.
-type Pair { size: Size, limit: Size, receiver: Receiver, heard: List<(Int, Level)> = [] }
-
-fn Pair.new(size: Size, limit: GuessLimit) -> Pair {
-  Pair { size, limit, receiver: Receiver(size, limit) }
+type Pair {
+  size: Size,
+  limit: Size,
+  usual_figure: NoiseFigure?,
+  receiver: Receiver,
+  heard: List<Heard> = [],
 }
 
-fn Pair.receive(edit self, from: Int, levels: [Level]) {
-  @receiver.receive(u64(from), levels)
-  for offset, level in levels { @heard.push((from + offset, level)) }
+fn Pair.new(size: Size, limit: GuessLimit, usual_figure: NoiseFigure? = none) -> Pair {
+  Pair { size, limit, usual_figure, receiver: Receiver(size, limit, usual_figure) }
+}
+
+fn Pair.receive(edit self, from: Int, levels: [Level], figure: NoiseFigure? = none) {
+  @receiver.receive(u64(from), levels, figure)
+  for offset, level in levels {
+    @heard.push(Heard { position: from + offset, level, figure: figure else @usual_figure })
+  }
 }
 
 // Returns the messages that the plain one holds, and expects the receiver to deliver the best.
@@ -132,9 +150,27 @@ test "they agree on scattered bursts, in any order" (
   }
 }
 
+// These figures may be far from the truth, so the message needn't get through.
+test "they agree on bursts with any figures, which overlap and have sparks" (
+  message: [u8; 2],
+  limit: SmallLimit,
+  seed: u16,
+) {
+  figures: List<NoiseFigure?> = [none, none, 0, 1, 4, 13, 26, 416, 4096, 65_535]
+  var rng = random.stream(seed, 1), link = Air(20, seed)
+  var pair = Pair(message.size, limit, figures[rng.below(figures.size)])
+  for _ in 0..8 {
+    from = rng.below(48)
+    var levels = link.carry(Sender(message).levels(u64(from), 6))
+    if rng.chance(0.2) { levels[0] = Level(rng.between(-32_768, 32_767)) }
+    pair.receive(from, levels, figures[rng.below(figures.size)])
+    _ = pair.decode()
+  }
+}
+
 // Each message is then exactly as far from what was heard as the other.
-fn hearing_both(one: [u8], other: [u8]) -> Pair {
-  var pair = Pair(one.size, 64)
+fn hearing_both(one: [u8], other: [u8], usual_figure: NoiseFigure? = none) -> Pair {
+  var pair = Pair(one.size, 64, usual_figure)
   for message in [one, other] { pair.receive(0, Sender(message).levels(0, 280)) }
   pair
 }
@@ -150,4 +186,18 @@ test "of two messages that pass, the cheaper is delivered" {
   var pair = hearing_both(nearer, further)
   pair.receive(280, Sender(nearer).levels(280, 7))
   expect pair.decode() == [nearer.bytes, further.bytes]
+}
+
+test "a tie between messages that have figures goes to dictionary order too" {
+  figure = each(NoiseFigure(4), 400)
+  pair = each(hearing_both("tap", "tar", figure), hearing_both("tar", "tap", figure))
+  expect pair.decode() == ["tap".bytes, "tar".bytes]
+}
+
+test "of two messages that pass, the one that's trusted more is delivered" {
+  (trusted, doubted) = each(("tap", "tar"), ("tar", "tap"))
+  var pair = Pair(3, 64)
+  pair.receive(0, Sender(trusted).levels(0, 280), figure: 40)
+  pair.receive(0, Sender(doubted).levels(0, 280), figure: 41)
+  expect pair.decode() == [trusted.bytes, doubted.bytes]
 }
