@@ -9,8 +9,13 @@ pub type Air { noise_strength: F64, rng: random.Rng }
 
 // `decibels` is the ratio of signal to noise.
 pub fn Air.new(decibels: Int, seed: Int) -> Air {
-  Air { noise_strength: signal_strength / 10.0.pow(F64(decibels) / 20.0), rng: random.new(seed) }
+  Air { noise_strength: noise_strength_at(decibels), rng: random.new(seed) }
 }
+
+// Changes the ratio of signal to noise, as when the handset moves.
+pub fn Air.set_ratio(edit self, decibels: Int) { @noise_strength = noise_strength_at(decibels) }
+
+fn noise_strength_at(decibels: Int) -> F64 { signal_strength / 10.0.pow(F64(decibels) / 20.0) }
 
 // Returns the levels as they're heard. A real converter also clips what's too loud for it.
 pub fn Air.carry(edit self, levels: [Level]) -> List<Level> {

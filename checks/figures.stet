@@ -1,0 +1,97 @@
+// Checks how many levels a message takes when the link gives noise figures. Nothing is lost, and
+// each request is answered as asked.
+import parallel
+import random
+import spinal { Level, NoiseFigure, Receiver, Sender }
+
+import /demo/air { Air }
+
+const trials = 100
+const message_size = 32
+const spark = 30_000
+
+// The levels before position `end` that come through the same noise.
+data Stretch { end: Int = Int.max_value(), decibels: Int, figure: NoiseFigure? = none }
+
+type Signal = steady(Int) | bad_until(Int) | in_turns
+type Sparks = no_sparks | at_position_20 | one_in_20
+
+// The most levels that messages may take on average.
+data Bound {
+  signal: Signal,
+  usual_figure: NoiseFigure? = none,
+  sparks: Sparks = :no_sparks,
+  most: F64,
+}
+
+data TooManyLevels { bound: Bound, mean: F64 }
+data WrongMessage { bound: Bound, seed: Int }
+data Undelivered { bound: Bound, seed: Int }
+
+const bounds = [
+  Bound { signal: :bad_until(100), most: 200 },
+  Bound { signal: :bad_until(500), most: 625 },
+  Bound { signal: :in_turns, most: 260 },
+  Bound { signal: :steady(15), usual_figure: 13, sparks: :at_position_20, most: 140 },
+  Bound { signal: :steady(15), usual_figure: 13, sparks: :one_in_20, most: 150 },
+  Bound { signal: :steady(15), usual_figure: 7, most: 140 },
+  Bound { signal: :steady(15), usual_figure: 13, most: 140 },
+  Bound { signal: :steady(15), usual_figure: 26, most: 140 },
+  Bound { signal: :steady(25), usual_figure: 2, most: 88 },
+  Bound { signal: :steady(25), usual_figure: 4, most: 88 },
+  Bound { signal: :steady(25), usual_figure: 8, most: 88 },
+]
+
+fn Signal.stretch_at(self, position: Int) -> Stretch {
+  end_of_turn = (position + 1).round_up(20)
+  match self {
+    :steady(decibels) => Stretch { decibels }
+    :bad_until(end) if position < end => Stretch { end, decibels: -15, figure: 416 }
+    :bad_until(_) => Stretch { decibels: 25, figure: 4 }
+    :in_turns if position % 40 < 20 => Stretch { end: end_of_turn, decibels: 20, figure: 7 }
+    :in_turns => Stretch { end: end_of_turn, decibels: -10, figure: 234 }
+  }
+}
+
+fn Sparks.strike(self, from: Int, edit levels: [Level], edit rng: random.Rng) {
+  for offset in 0..levels.size {
+    match self {
+      :no_sparks => {}
+      :at_position_20 => if from + offset == 20 { levels[offset] = spark }
+      :one_in_20 => if rng.chance(0.05) {
+        levels[offset] = if rng.chance(0.5) { spark } else { -spark }
+      }
+    }
+  }
+}
+
+fn levels_needed(bound: Bound, seed: Int) -> Size {
+  var rng = random.stream(seed, 1), link = Air(0, seed)
+  var receiver = Receiver(message_size, usual_figure: bound.usual_figure)
+  message = rng.bytes(message_size)
+  sender = Sender(message)
+  while receiver.decode() is :needs_more(request) {
+    if receiver.levels_heard > 100_000 { fail Undelivered { bound, seed } }
+    var from = Int(request.from)
+    end = from + request.count
+    while from < end {
+      stretch = bound.signal.stretch_at(from)
+      link.set_ratio(stretch.decibels)
+      var levels = link.carry(sender.levels(u64(from), min(end, stretch.end) - from))
+      bound.sparks.strike(from, edit levels, edit rng)
+      receiver.receive(u64(from), levels, stretch.figure)
+      from += levels.size
+    }
+  }
+
+  if receiver.decode() != :delivered(message) { fail WrongMessage { bound, seed } }
+  receiver.levels_heard
+}
+
+fn main() {
+  for bound in bounds {
+    needed = parallel.filled_by(trials, seed => levels_needed(bound, seed))
+    mean = F64(needed.sum()) / F64(trials)
+    if mean > bound.most { fail TooManyLevels { bound, mean } }
+  }
+}
