@@ -1,5 +1,7 @@
 // The decoder's best guesses at how a frame starts, which grow by one chunk at each step.
 
+import cpu/simd512
+
 import ./chain { State }
 import ./cheapest { Cost }
 import ./frame { Chunk, chunk_values }
@@ -16,7 +18,7 @@ pub fn worst_cost(level: i16, noise: Noise) -> Int {
   claim result == trust.cost(Int(level).abs() + 128, noise)
   claim 1 << 14 <= result <= 32_896 * 32_896
 
-  trust.of(noise).price(u32(level.abs()) + 128)
+  trust.price(level.abs() + 128, noise)
 }
 
 // One way to continue a guess: 16 times the guess's position, plus the next chunk. Guesses are
@@ -53,11 +55,7 @@ pub fn Beam.advance(edit self, samples: [Sample]) -> List<Branch> {
   }
 
   @prices.grow_to(chunk_values * @guesses.size, 0)
-  if samples.all(sample => sample.noise == trust.unknown) {
-    price_branches(@guesses, samples, edit @prices)
-  } else {
-    price_branches_by_trust(@guesses, samples, edit @prices)
-  }
+  price_branches(@guesses, samples, edit @prices)
 
   var kept = List.filled(min(@limit, @prices.size), Branch(0))
   cheapest.pick(@prices, edit kept)
@@ -75,55 +73,91 @@ pub fn chunk_of(branch: Branch) -> Chunk { Chunk(branch % chunk_values) }
 
 // Sets each branch's price to its guess's cost, plus what each sample adds. The 16 branches of a
 // guess run side by side, one in each lane.
-simd fn price_branches_by_trust(guesses: [Guess], samples: [Sample], edit prices: [Cost]) {
-  require prices.size == chunk_values * guesses.size
-  proved require have_room(guesses, samples)
-  claim are_prices(prices, guesses, samples)
-  claim never panics
-
-  for parent, guess in guesses {
-    invariant every branch in 0..16 * parent { prices[branch] == price(guesses, branch, samples) }
-
-    var states = [State(0); chunk_values], totals = [Int(guess.cost); chunk_values]
-    for lane in 0..chunk_values { states[lane] = chain.advance(guess.state, Chunk(lane)) }
-    for sample in samples {
-      trusted = trust.of(sample.noise)
-      for lane in 0..chunk_values {
-        gap = (i32(sample.level) - chain.level(states[lane], sample.key)).abs()
-        totals[lane] += trusted.price(gap)
-      }
-    }
-
-    for lane in 0..chunk_values { prices[chunk_values * parent + lane] = totals[lane] }
-  }
-}
-
-// A squared distance is heard^2 + sent * (sent - 2 * heard). The first term is the same for every
-// branch. The second, the cross term, is under 2^24, so this many of them can be summed in 32-bit
-// lanes.
-const batch_size = 128
-
-// Sets the same prices more quickly, where no sample has a figure and so each adds its squared
-// distance.
 simd fn price_branches(guesses: [Guess], samples: [Sample], edit prices: [Cost]) {
   require prices.size == chunk_values * guesses.size
   proved require have_room(guesses, samples)
-  proved require every sample in samples { sample.noise == trust.unknown }
   claim are_prices(prices, guesses, samples)
   claim never panics
 
+  simd512.enable()
   proof within_ceiling(samples)
-  energy = samples.sum(sample => Int(sample.level) * sample.level)
+  plain_energy = energy_without_figures(samples)
   for parent, guess in guesses {
     invariant every branch in 0..16 * parent { prices[branch] == price(guesses, branch, samples) }
 
     var states = [State(0); chunk_values]
     for lane in 0..chunk_values { states[lane] = chain.advance(guess.state, Chunk(lane)) }
-    totals = add_cross_terms(guess.cost + energy, states, samples)
+    totals = match plain_energy {
+      some(energy) => add_cross_terms(guess.cost + energy, states, samples)
+      none => add_by_trust(guess.cost, states, samples)
+    }
+
     prove every lane in 0..16 { totals[lane] == guess.cost + distance(states[lane], samples) }
 
     for lane in 0..chunk_values { prices[chunk_values * parent + lane] = totals[lane] }
   }
+}
+
+// Any three samples' prices fit in a 32-bit lane, which saves widening each of them. The sums are
+// proved exact, and only have wrapping operators since guards would more than double the time.
+inline fn add_by_trust(
+  base: Int,
+  states: [State; chunk_values],
+  samples: [Sample],
+) -> [Int; chunk_values] {
+  proved require 0 <= base < 1 << 62, ceiling(samples) < 1 << 62
+  claim never panics
+  claim every lane in 0..16 { result[lane] == base + distance(states[lane], samples) }
+
+  var totals = [base; chunk_values], at: Size = 0
+  while at + 3 <= samples.size {
+    for lane in 0..chunk_values {
+      three = samples[at].price(states[lane])
+        +% samples[at + 1].price(states[lane])
+        +% samples[at + 2].price(states[lane])
+      totals[lane] +%= three
+    }
+
+    at += 3
+  }
+
+  for sample in samples[at..] {
+    for lane in 0..chunk_values { totals[lane] +%= sample.price(states[lane]) }
+  }
+
+  totals
+}
+
+// What this sample adds to the cost of a guess that has this state.
+inline fn Sample.price(self, state: State) -> u32 {
+  claim result == trust.cost(@level - chain.level(state, @key), @noise)
+  claim result <= 32_896 * 32_896
+
+  trust.price((i32(@level) - chain.level(state, @key)).abs(), @noise)
+}
+
+// Samples that have no figures add their squared distances, and there's a quicker way to sum those.
+// A squared distance is heard^2 + sent * (sent - 2 * heard). The first term, the energy, is the
+// same for every branch. The second, the cross term, is under 2^24, so this many of them can be
+// summed in 32-bit lanes.
+const batch_size = 128
+
+// Returns the samples' energy, or none if any of them has a figure. One pass finds out both, so
+// that a narrow beam pays nothing for asking.
+inline fn energy_without_figures(samples: [Sample]) -> Int? {
+  proved require ceiling(samples) < 1 << 62
+  claim (result is not none) == samples.all(sample => sample.noise == trust.unknown)
+  claim if result is some(energy) {
+    energy == samples.sum(sample => Int(sample.level) * sample.level)
+  }
+
+  var energy = 0, all_noise = u16(0)
+  for sample in samples {
+    energy +%= i32(sample.level) * sample.level
+    all_noise |= sample.noise
+  }
+
+  if all_noise == trust.unknown { energy } else { none }
 }
 
 inline fn add_cross_terms(

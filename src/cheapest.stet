@@ -6,7 +6,7 @@
 
 import masks
 
-// A sum of squared distances.
+// A sum of squared distances, each weighted by how far its level is trusted.
 pub type Cost = Int where 0 <= it < 1 << 62
 
 // Every cost below `cost` is let in, and so are the first `ties` of those that equal it.
@@ -19,27 +19,32 @@ pub fn pick(costs: [Cost], edit picks: [u32]) {
   claim are_cheapest(picks, costs)
   claim never panics
 
+  // Costs that equal the bound are kept off the shortlist. Clipped gaps can make nearly all of them
+  // tie, and then the bound is the cutoff.
   bound = estimate_bound(costs, picks.size)
-  shortlist = positions_below(costs, bound)
-  if shortlist.size < picks.size {
-    pick_by_cutoff(costs, edit picks)
-  } else {
+  shortlist = if bound == 0 { List<u32>() } else { positions_below(costs, bound) }
+  if shortlist.size >= picks.size {
     proof rising_positions_fit(shortlist, costs.size)
     short_costs = shortlist.map(at => costs[at])
     pick_by_cutoff(short_costs, edit picks)
     spec inner = picks
     for edit kept in picks { kept = shortlist[kept] }
     proof shortlist_loses_nothing(costs, bound, shortlist, short_costs, inner, picks)
+  } else if count_below(costs, bound + 1) >= picks.size {
+    collect(costs, Cutoff { cost: bound, ties: picks.size - shortlist.size }, edit picks)
+  } else {
+    pick_by_cutoff(costs, edit picks)
   }
 }
 
 // This is odd, so that the sample doesn't keep meeting the same branch of each guess.
 const sample_spacing = 17
 
-// Returns a number that about twice the wanted costs are below. A bad estimate only costs time.
+// Returns a number that about twice the wanted costs are at or below. A bad estimate only costs
+// time.
 fn estimate_bound(costs: [Cost], wanted: Size) -> Int {
   sample = List.filled_by(costs.size / sample_spacing, at => costs[at * sample_spacing])
-  find_cutoff(sample, min(sample.size, 2 * wanted / sample_spacing + 1)).cost + 1
+  find_cutoff(sample, min(sample.size, 2 * wanted / sample_spacing + 1)).cost
 }
 
 simd fn positions_below(costs: [Cost], bound: Int) -> List<u32> {

@@ -46,3 +46,12 @@ test "a sample that's misleadingly cheap loses nothing" {
   expect positions_below(costs, estimate_bound(costs, 40)).size < 40
   expect picked(costs, 40) == picked_by_sorting(costs, 40)
 }
+
+test "it picks what a sort would when nearly all of a long list ties" (seed: u16) {
+  var rng = random.new(seed)
+  tied = each(0, 1, 603_979_776)
+  costs =
+    List.filled_by(600, _ => Cost(if rng.chance(0.95) { tied } else { rng.below(2 * tied + 2) }))
+  count = rng.below(60)
+  expect picked(costs, count) == picked_by_sorting(costs, count)
+}

@@ -28,19 +28,28 @@ pub spec fn cost(gap: Int, noise: Noise) -> Int {
   (1 << 24) / (noise * noise) * (counted * counted)
 }
 
-// A level adds `weight * min(gap, reach)^2`.
-pub data Trust { weight: u32, reach: u32 }
-
 // No level that's heard is further than this from one that's sent.
 const widest_gap = 32_896
 
-pub fn of(noise: Noise) -> Trust {
+// Works out `cost` in 32 bits. The products are proved to fit, and only wrap to save their guards.
+pub inline fn price(gap: u32, noise: Noise) -> u32 {
+  proved require gap <= widest_gap
+  claim result == cost(gap, noise)
+  claim result <= widest_gap * widest_gap
+
+  Trust { weight, reach } = trusts[noise]
+  counted = min(gap, reach)
+  weight *% (counted *% counted)
+}
+
+// A level adds `weight * min(gap, reach)^2`.
+data Trust { weight: u32, reach: u32 }
+
+// The decoder needs these in its innermost loop, which has no time to divide.
+const trusts: List<Trust> = List.filled_by(4097, noise => trust_in(Noise(noise)))
+
+fn trust_in(noise: Noise) -> Trust {
   if noise == unknown { return Trust { weight: 1, reach: widest_gap } }
   figure = u32(noise)
   Trust { weight: (1 << 24) / (figure * figure), reach: 6 * figure }
-}
-
-pub inline fn Trust.price(self, gap: u32) -> u32 {
-  counted = min(gap, @reach)
-  @weight * (counted * counted)
 }

@@ -1,5 +1,5 @@
 fn added(heard: i16, figure: Figure?, sent: i8) -> Int {
-  of(noise_of(figure)).price((i32(heard) - sent).abs())
+  price((i32(heard) - sent).abs(), noise_of(figure))
 }
 
 test added {
