@@ -46,6 +46,7 @@ pub fn Beam.new(limit: Limit) -> Beam {
 pub fn Beam.advance(edit self, samples: [Sample]) -> List<Branch> {
   proved require have_room(@guesses, samples)
   claim never panics
+  claim terminates
   claim @limit == old @limit
   claim @guesses.size == result.size and result.size == min(@limit, 16 * old @guesses.size)
   claim are_prices(@prices, old @guesses, samples) and cheapest.are_cheapest(result, @prices)
@@ -78,10 +79,12 @@ simd fn price_branches(guesses: [Guess], samples: [Sample], edit prices: [Cost])
   proved require have_room(guesses, samples)
   claim are_prices(prices, guesses, samples)
   claim never panics
+  claim terminates
 
   simd512.enable()
   proof within_ceiling(samples)
   plain_energy = energy_without_figures(samples)
+  proof if plain_energy is not none { squares_expand(samples) }
   for parent, guess in guesses {
     invariant every branch in 0..16 * parent { prices[branch] == price(guesses, branch, samples) }
 
@@ -107,10 +110,18 @@ inline fn add_by_trust(
 ) -> [Int; chunk_values] {
   proved require 0 <= base < 1 << 62, ceiling(samples) < 1 << 62
   claim never panics
+  claim terminates
   claim every lane in 0..16 { result[lane] == base + distance(states[lane], samples) }
 
   var totals = [base; chunk_values], at: Size = 0
   while at + 3 <= samples.size {
+    invariant at <= samples.size
+    invariant every lane in 0..16 { totals[lane] == base + distance(states[lane], samples[..at]) }
+    decreases samples.size - at
+
+    proof one_more_sample(samples, at)
+    proof one_more_sample(samples, at + 1)
+    proof one_more_sample(samples, at + 2)
     for lane in 0..chunk_values {
       three = samples[at].price(states[lane])
         +% samples[at + 1].price(states[lane])
@@ -121,8 +132,13 @@ inline fn add_by_trust(
     at += 3
   }
 
-  for sample in samples[at..] {
-    for lane in 0..chunk_values { totals[lane] +%= sample.price(states[lane]) }
+  for last in at..samples.size {
+    invariant every lane in 0..16 {
+      totals[lane] == base + distance(states[lane], samples[..last])
+    }
+
+    proof one_more_sample(samples, last)
+    for lane in 0..chunk_values { totals[lane] +%= samples[last].price(states[lane]) }
   }
 
   totals
@@ -146,13 +162,18 @@ const batch_size = 128
 // that a narrow beam pays nothing for asking.
 inline fn energy_without_figures(samples: [Sample]) -> Int? {
   proved require ceiling(samples) < 1 << 62
-  claim (result is not none) == samples.all(sample => sample.noise == trust.unknown)
-  claim if result is some(energy) {
-    energy == samples.sum(sample => Int(sample.level) * sample.level)
-  }
+  claim (result is not none) == have_no_figures(samples)
+  claim if result is some(energy) { energy == energy_of(samples) }
 
   var energy = 0, all_noise = u16(0)
-  for sample in samples {
+  for at, sample in samples {
+    invariant (all_noise == trust.unknown) == have_no_figures(samples[..at])
+    invariant if all_noise == trust.unknown { energy == energy_of(samples[..at]) }
+
+    proof if all_noise == trust.unknown and sample.noise == trust.unknown {
+      squares_expand(samples[..at + 1])
+    }
+
     energy +%= i32(sample.level) * sample.level
     all_noise |= sample.noise
   }
@@ -165,7 +186,7 @@ inline fn add_cross_terms(
   states: [State; chunk_values],
   samples: [Sample],
 ) -> [Int; chunk_values] {
-  proved require 0 <= base < 1 << 62, ceiling(samples) < 1 << 62
+  proved require 0 <= base < 1 << 62, ceiling(samples) < 1 << 62, have_no_figures(samples)
   claim never panics
   claim every lane in 0..16 { result[lane] == base + cross_terms(states[lane], samples) }
 
@@ -244,13 +265,51 @@ pub spec fn have_room(guesses: [Guess], samples: [Sample]) -> Bool {
 
 pub proof fn within_ceiling(samples: [Sample]) {
   claim every state: State { 0 <= distance(state, samples) <= ceiling(samples) }
-  claim every end in 0..=samples.size {
-    0 <= samples[..end].sum(sample => Int(sample.level) * sample.level) <= ceiling(samples)
+
+  prove every state: State {
+    every sample in samples {
+      trust.cost(sample.level - chain.level(state, sample.key), sample.noise)
+        <= worst_cost(sample.level, sample.noise)
+    }
+  } by {
+    trust.wider_costs_no_less(
+      sample.level - chain.level(state, sample.key),
+      sample.level.abs() + 128,
+      sample.noise,
+    )
+  }
+}
+
+proof fn one_more_sample(samples: [Sample], at: Int) {
+  require 0 <= at < samples.size
+  claim every state: State {
+    distance(state, samples[..at + 1])
+        == distance(state, samples[..at])
+          + trust.cost(samples[at].level - chain.level(state, samples[at].key), samples[at].noise)
+      and distance(state, samples[..at + 1]) <= ceiling(samples)
+  }
+
+  within_ceiling(samples[..at + 1])
+}
+
+spec fn have_no_figures(samples: [Sample]) -> Bool {
+  every sample in samples { sample.noise == trust.unknown }
+}
+
+spec fn energy_of(samples: [Sample]) -> Int {
+  samples.sum(sample => Int(sample.level) * sample.level)
+}
+
+proof fn squares_expand(samples: [Sample]) {
+  require have_no_figures(samples)
+  claim 0 <= energy_of(samples) <= ceiling(samples)
+  claim every state: State {
+    distance(state, samples) == energy_of(samples) + cross_terms(state, samples)
   }
 }
 
 proof fn cross_terms_fit(samples: [Sample], end: Int) {
-  require 0 <= end <= samples.size
+  require 0 <= end <= samples.size, have_no_figures(samples)
   claim every state: State {
     -ceiling(samples) <= cross_terms(state, samples[..end]) <= ceiling(samples)
   }

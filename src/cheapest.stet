@@ -18,6 +18,7 @@ pub fn pick(costs: [Cost], edit picks: [u32]) {
   require picks.size <= costs.size <= 1 << 32
   claim are_cheapest(picks, costs)
   claim never panics
+  claim terminates
 
   // Costs that equal the bound are kept off the shortlist. Clipped gaps can make nearly all of them
   // tie, and then the bound is the cutoff.
@@ -31,6 +32,7 @@ pub fn pick(costs: [Cost], edit picks: [u32]) {
     for edit kept in picks { kept = shortlist[kept] }
     proof shortlist_loses_nothing(costs, bound, shortlist, short_costs, inner, picks)
   } else if count_below(costs, bound + 1) >= picks.size {
+    proof listing_counts(shortlist, costs, bound, costs.size)
     collect(costs, Cutoff { cost: bound, ties: picks.size - shortlist.size }, edit picks)
   } else {
     pick_by_cutoff(costs, edit picks)
@@ -194,6 +196,17 @@ proof fn shortlist_loses_nothing(
   require are_cheapest(inner, short_costs)
   require picks.size == inner.size, every at, kept in picks { kept == shortlist[inner[at]] }
   claim are_cheapest(picks, costs)
+}
+
+proof fn listing_counts(positions: [u32], costs: [Cost], bound: Int, end: Int) {
+  require end >= 0, lists_all_below(positions, costs, bound, end)
+  decreases end
+  claim positions.size == costs[..end].count(cost => cost < bound)
+
+  if end > 0 {
+    earlier = if costs[end - 1] < bound { positions[..positions.size - 1] } else { positions }
+    listing_counts(earlier, costs, bound, end - 1)
+  }
 }
 
 proof fn rising_positions_fit(positions: [u32], end: Int) {

@@ -20,12 +20,20 @@ pub fn noise_of(figure: Figure?) -> Noise {
 
 // What a level adds to a guess's cost, if it's this far from what the guess would have sent.
 pub spec fn cost(gap: Int, noise: Noise) -> Int {
+  opaque
+
   claim result >= 0 and (result == 0) == (gap == 0)
+  claim if noise == unknown { result == gap * gap }
   claim noise == unknown or result <= 36 * (1 << 24)
 
   if noise == unknown { return gap * gap }
   counted = min(gap.abs(), 6 * noise)
   (1 << 24) / (noise * noise) * (counted * counted)
+}
+
+pub proof fn wider_costs_no_less(gap: Int, wider: Int, noise: Noise) {
+  require gap.abs() <= wider.abs()
+  claim cost(gap, noise) <= cost(wider, noise)
 }
 
 // No level that's heard is further than this from one that's sent.
@@ -37,19 +45,33 @@ pub inline fn price(gap: u32, noise: Noise) -> u32 {
   claim result == cost(gap, noise)
   claim result <= widest_gap * widest_gap
 
-  Trust { weight, reach } = trusts[noise]
+  Trust { weight, reach } = trusts.by_noise[noise]
   counted = min(gap, reach)
+  proof products_fit(counted, noise)
   weight *% (counted *% counted)
 }
 
 // A level adds `weight * min(gap, reach)^2`.
 data Trust { weight: u32, reach: u32 }
 
+type Trusts { by_noise: List<Trust> } where by_noise.size == 4097
+  claim every noise, trust in @by_noise { trust == trust_in(Noise(noise)) }
+
 // The decoder needs these in its innermost loop, which has no time to divide.
-const trusts: List<Trust> = List.filled_by(4097, noise => trust_in(Noise(noise)))
+const trusts = Trusts()
+
+fn Trusts.new() -> Trusts {
+  Trusts { by_noise: List.filled_by(4097, noise => trust_in(Noise(noise))) }
+}
 
 fn trust_in(noise: Noise) -> Trust {
   if noise == unknown { return Trust { weight: 1, reach: widest_gap } }
   figure = u32(noise)
   Trust { weight: (1 << 24) / (figure * figure), reach: 6 * figure }
+}
+
+proof fn products_fit(counted: Int, noise: Noise) {
+  require 0 <= counted <= trust_in(noise).reach
+  claim counted * counted <= widest_gap * widest_gap
+  claim trust_in(noise).weight * (counted * counted) == cost(counted, noise)
 }
