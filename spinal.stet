@@ -3,7 +3,7 @@
 
 pub module
 
-part src/proofs/delivery
+part src/proofs/delivery, src/proofs/figures
 
 import ./src/arrivals {
   Arrival, arrivals_of, ceiling_of, differs, filed_once, follows_furthest, samples_of,
