@@ -1,6 +1,6 @@
 // A simulated radio link that adds Gaussian noise. The tests and the benchmark use it too.
 import random
-import spinal { Level }
+import spinal { Level, NoiseFigure }
 
 // The root mean square of the levels that a sender makes.
 const signal_strength = 73.9
@@ -16,6 +16,11 @@ pub fn Air.new(decibels: Int, seed: Int) -> Air {
 pub fn Air.set_ratio(edit self, decibels: Int) { @noise_strength = noise_strength_at(decibels) }
 
 fn noise_strength_at(decibels: Int) -> F64 { signal_strength / 10.0.pow(F64(decibels) / 20.0) }
+
+// What a radio would measure of the noise.
+pub fn Air.figure(self) -> NoiseFigure {
+  NoiseFigure(@noise_strength.round().to_int_clamped(0, 65_535))
+}
 
 // Returns the levels as they're heard. A real converter also clips what's too loud for it.
 pub fn Air.carry(edit self, levels: [Level]) -> List<Level> {
