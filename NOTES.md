@@ -1,7 +1,7 @@
 # Notes
 
 ## Open questions
-None.
+- Is rule 8 meant to hold with a figure that's too small? At 25 dB with a figure of 2, where the true one is 4, a 32-byte message takes 84 levels, within the ticket's 88. But from about 150 bytes up, messages pass rule 8's `2.45 * (size + 4)`, and at 1,500 bytes they take 2.80 times. That follows from the ticket's formula, and a receiver can't tell that a figure is low. So rule 8 is taken to cover no figure or the true one.
 
 ## Rules that must always hold
 1. The decoder never holds more guesses than my limit. The scratch prices of a guess's branches don't count.

@@ -1,6 +1,6 @@
 # spinal
 
-A spinal code for Stet. It turns a message into an endless supply of signal levels, so that each message takes only as long as conditions require. Neither end needs to know how good the signal is.
+A spinal code for Stet. It turns a message into an endless supply of signal levels, so that each message takes only as long as conditions require. Neither end needs to know how good the signal is, but a receiver that's told trusts each burst as far as it deserves.
 
 The sender feeds the message and its checksum through a chain of hashes, four bits at a time, and every state of the chain generates levels. The receiver replays the chain, and keeps the few guesses whose levels are nearest to what it heard. It delivers one whose checksum passes, or else asks for more.
 
@@ -40,20 +40,82 @@ fn main() {
 |-|-|
 | `Sender(message)` | Runs any bytes through the chain. |
 | `sender.levels(from, count)` | Returns levels from any position in the stream, each from -128 to 127. `level(position)` returns one. |
-| `Receiver(message_size, limit: 256)` | Starts on one message, and holds at most `limit` guesses. |
-| `receiver.receive(from, levels)` | Takes in a burst of i16s. Bursts may be lost, out of order or sent again. |
+| `Receiver(message_size, limit: 256, usual_figure: none)` | Starts on one message, and holds at most `limit` guesses. `usual_figure` stands for any burst that has no noise figure of its own. |
+| `receiver.receive(from, levels, figure: none)` | Takes in a burst of i16s, with its noise figure if it has one. Bursts may be lost, out of order or sent again. |
 | `receiver.decode()` | Returns `:delivered(bytes)` or `:needs_more(request)`. |
 
 Your link has five jobs:
 - Carry the message's size and each burst's position.
 - Check a size or a request's count that came over the air, since a huge one ends the program. Decoding takes about `size * (8 * limit + 200) + 300 * limit` bytes of memory.
 - Keep messages apart. A level doesn't say which message it's from, so a late burst of an earlier one of the same size can deliver that again.
-- Scale what's heard back to the sender's range, as a gain control does.
-- Leave out samples that a spark has swamped. Distances are squared, so one sample that's far louder than the usual noise can take hundreds of passes to outweigh.
+- Scale what's heard back to the sender's range, as a gain control does. Scale its noise figure with it.
+- Give every burst a noise figure, its own or the usual one, and then sparks can be passed in as they're heard. If you give no figures, leave out samples that a spark has swamped. Distances are squared, so one such sample that's far louder than the usual noise can take hundreds of passes to outweigh.
 
-The demo sends a job to a plumber through simulated noise. It takes 111 levels in the street, and 3,297 in the basement.
+The demo sends a job to a plumber through simulated noise. It takes 111 levels in the street, and 3,297 in the basement. On a walk up to the street, with the first 100 levels heard in the basement, it takes 746 without noise figures and 203 with them.
 
     stet build demo/main.stet -o tmp/demo && tmp/demo
+
+## Noise figures
+
+If your radio measures the noise in each burst, pass that in, so that bad levels don't swamp good ones. A figure is the root mean square of the noise, on the sender's scale, as a whole number from 0 to 65,535. To get one from a ratio of signal to noise in decibels, round `73.9 / 10^(decibels / 20)`. That's 4 at 25 dB, 13 at 15 dB and 416 at -15 dB.
+
+```stet
+import random
+import radio/spinal { Level, NoiseFigure, Receiver, Sender }
+
+fn figure_for(decibels: F64) -> NoiseFigure {
+  NoiseFigure((73.9 / 10.0.pow(decibels / 20.0)).round().to_int_clamped(0, 65_535))
+}
+
+fn main() {
+  message = "Bring 22 mm fittings"
+  sender = Sender(message)
+  var receiver = Receiver(message.size), sent: u64 = 0, rng = random.new(1)
+  loop {
+    match receiver.decode() {
+      :delivered(bytes) => {
+        Console.print("{bytes.utf8_lossy()}, in {receiver.levels_heard} levels")
+        return
+      }
+      :needs_more(request) => {
+        if sent >= 10_000 { break }
+
+        // This stands in for your radio, which starts in a basement and comes out to the street.
+        figure = figure_for(if sent < 100 { -15.0 } else { 25.0 })
+        heard = sender.levels(sent, request.count).map(level => {
+          Level((F64(level) + F64(figure) * rng.normal()).round().to_int_clamped(-32_768, 32_767))
+        })
+
+        receiver.receive(sent, heard, figure)
+        sent += u64(request.count)
+      }
+    }
+  }
+
+  Console.print("out of range")
+}
+```
+
+That prints `Bring 22 mm fittings, in 162 levels`. If the noise changes within a burst, pass it in as several. If it's steady, `Receiver(size, usual_figure: 13)` is all that you need.
+
+With a figure n, a level adds `floor(2^24 / n^2) * min(gap, 6 * n)^2` to a guess's cost, where the gap is its distance from the level that the guess would have sent. So a noisy level counts for less, but still counts, and a spark's harm is bounded. A figure of 0 counts as 1, and any over 4,096 as 4,096. A level with no figure, its own or the usual one, adds `gap^2`.
+
+These are the mean levels for 100 random 32-byte messages, with the default limit and nothing lost. The last column is what checks/figures.stet holds them to.
+
+| Signal | Figures | Levels | At most |
+|-|-|-:|-:|
+| 100 levels at -15 dB, then 25 dB | 416, then 4 | 184 | 200 |
+| 500 levels at -15 dB, then 25 dB | 416, then 4 | 584 | 625 |
+| Turns of 20 levels at 20 dB and -10 dB | 7 and 234 | 234 | 260 |
+| 15 dB, with one spark of 30,000 | 13 | 131 | 140 |
+| 15 dB, with a spark in one level of 20 | 13 | 138 | 150 |
+| 15 dB | 7, 13 or 26 | 129 to 132 | 140 |
+| 25 dB | 2, 4 or 8 | 78 to 84 | 88 |
+
+Figures have limits:
+- The receiver takes a figure on trust, and doesn't check it against what it hears.
+- A rough one will do, as the table shows, though a long message feels it more. At 25 dB, 1,500 bytes take a fifth more levels with a figure of 2 than with 4. One that's far too small slows a message, or can stop it, since the right guess's gaps are then clipped like any other's. If in doubt, go higher.
+- A link that gives any figures should cover every burst, if only by a usual figure. Beside levels that have figures, one with none is trusted least, however clear it was, and a spark in it isn't clipped.
 
 ## Listening in time slots
 
@@ -73,7 +135,7 @@ The promise stops here:
 
 ## Rate and speed
 
-These are means for 32-byte messages with 256 guesses, in Gaussian noise, on one server core with AVX-512. The checksum's bits aren't counted as carried. The sender makes 200 million levels a second.
+These are means for 32-byte messages with 256 guesses and no noise figures, in Gaussian noise, on one server core with AVX-512. The checksum's bits aren't counted as carried. The sender makes 200 million levels a second.
 
 | Signal to noise | Bits a level | Shannon's limit | Last `decode` | All of a message's `decode`s |
 |-:|-:|-:|-:|-:|
@@ -84,11 +146,13 @@ These are means for 32-byte messages with 256 guesses, in Gaussian noise, on one
 
     stet build bench/main.stet -o tmp/bench && tmp/bench
 
+With noise figures, an attempt takes about as long in a clear signal, and up to about 1.5 times as long in a very weak one.
+
 No size of message is unlucky, so there's no need to pad one. From 0 to 1,500 bytes, with the default limit, nothing lost and each request answered as asked, random messages take on average at most:
 - `1.65 * (size + 4)` levels with no noise
-- `2.45 * (size + 4)` levels at 25 dB
+- `2.45 * (size + 4)` levels at 25 dB, with no noise figure or the true one
 
-That's tested, and isn't proved. slow/every_size.stet checks both figures at every one of those sizes, with 20 random messages each, and is run by hand. The usual tests do the same for each size up to 50 bytes and a few larger ones (checks/clear_signal.stet). They also check, at every size, that part of a pass leaves no long run of states unheard, which is what would make a size unlucky (src/schedule.tests).
+That's tested, and isn't proved. slow/every_size.stet checks both bounds at every one of those sizes, with 20 random messages each and no noise figure, and is run by hand. The usual tests do the same for each size up to 50 bytes and a few larger ones, and try three sizes with a noise figure (checks/clear_signal.stet). They also check, at every size, that part of a pass leaves no long run of states unheard, which is what would make a size unlucky (src/schedule.tests).
 
 Time grows in proportion to the size and the limit. At 15 dB, 1,500 bytes take under a second in all, and 64 KiB take 140 MB and about 20 seconds, so cut long data into packets.
 
@@ -98,16 +162,18 @@ A frame is the message and its CRC-32C (src/frame.stet). Each half byte gives a 
 
 ## What's proved
 
-These follow a level from `receive` to the message that `decode` delivers, for every size and limit.
+These follow a level from `receive` to the message that `decode` delivers, for every size and limit, with noise figures or without.
 
-- **Filing.** Each level that's received is filed under its own step and pass, once for each time that it arrives. None is forgotten in the first 4 billion. After that, if a cost could overflow, the receiver forgets them and starts afresh.
+- **Filing.** Each level that's received is filed under its own step and pass, once for each time that it arrives. It keeps its burst's figure, or else has the usual one. None is forgotten in the first 4 billion, whatever their figures. After that, if a cost could overflow, the receiver forgets them and starts afresh, with the same usual figure.
 - **The limit.** `decode` makes at most one beam, with your limit, and a beam never holds more guesses than its limit. The scratch prices of each guess's 16 branches don't count as guesses.
-- **Keeping the cheapest.** A guess costs the exact squared distance from its levels to what was heard. At each step, it's kept exactly when fewer than `limit` of its rivals beat it. The cheaper one wins, and a tie goes to dictionary order over all of their bits. src/plain.stet says this in a few lines, and the decoder is proved to match it.
+- **Costs.** A guess costs exactly the sum of what each level from its steps adds, by the formula under Noise figures. With no figures, that's the squared distance from its levels to what was heard. So long as nothing is forgotten, the order in which levels arrive changes no cost.
+- **Sparks.** No level that has a figure adds more than `36 * 2^24` to a guess's cost. One that's at least six figures outside the sender's range adds the same to every guess of the same length (src/proofs/figures.stet).
+- **Keeping the cheapest.** At each step, a guess is kept exactly when fewer than `limit` of its rivals beat it. The cheaper one wins, and a tie goes to dictionary order over all of their bits. src/plain.stet says this in a few lines, and the decoder is proved to match it.
 - **The answer.** What's delivered is a guess that was kept to the end, and whose checksum passes. Once `size + 4` levels have been heard, `decode` delivers whenever there's such a guess, and picks the cheapest, with the same rule for ties. Otherwise it asks for at least one more level, starting after the furthest that has arrived.
 - **Delivery.** Once that many have been heard, your message is delivered in either of two cases (src/proofs/delivery.stet).
   - There's no noise, and for each four bits of the frame, each of the 15 other values would have changed some level that was heard from that step. It doesn't matter what else was lost, late or repeated.
-  - There's any noise, but each start of the frame is nearer to what was heard than every other guess of that length.
-- **No crashes.** `receive` and `decode` always return and never panic, whatever the levels and positions, as long as memory lasts.
+  - There's any noise, but each start of the frame costs less than every other guess of that length.
+- **No crashes.** `receive` and `decode` always return and never panic, whatever the levels, positions and figures, as long as memory lasts.
 - **Passes.** A whole pass visits every step exactly once. Only the last one before positions wrap at 2^64 may be cut short.
 - **Sending more.** A sender's level depends only on its position, so sending more never changes what was sent. Every position has a level from -128 to 127, and working it out can't panic or allocate.
 
@@ -120,13 +186,15 @@ The proofs stop here:
 
 ## What's only tested
 
-- That the levels on the air stay the same, and that the hashes mix well. Both ends are compared with a slow, plain model, attempt by attempt, including scattered bursts and two senders at once.
+- That the levels on the air stay the same, and that the hashes mix well. Both ends are compared with a slow, plain model, attempt by attempt, including scattered bursts, mixed figures and two senders at once.
 - That messages get through noise, interference and loss, whether random or regular, and take fewer levels when the signal is clearer. So is the reason that regular loss can't shut one out, which is that evenly spaced positions reach every step.
 - How many levels a request asks for, that the first starts at 0, and that nothing is decoded before `size + 4` levels.
 - That no size of message is unlucky, as above.
+- That figures save as many levels as the table says, and change no request.
+- That an attempt with figures takes at most twice as long as one without, on a sample of signals, figures and limits (checks/figure_time.stet).
 - That with nothing lost, 32-byte messages average at least 3.23 bits a level at 25 dB, 1.85 at 15 dB and 0.75 at 5 dB (checks/rate.stet).
 - That with nothing lost, messages of 3, 20 and 45 bytes together take at most 5% more levels or decoding work than if every pass went in the same order, at each of those ratios (checks/fixed_order.stet). The work is counted, and isn't timed.
 - That an attempt at 32 KiB takes at most twice as long for each byte as one at 512 bytes (checks/long_message.stet).
 - That making a sender and a receiver takes at most a fiftieth as long as one attempt, at 1,500 bytes and at 64 KiB, with the default limit (checks/setup_time.stet).
-- That the example above delivers or gives up, over radios that lose levels (test/readme.sh).
+- That the first example delivers or gives up, over radios that lose levels, and that the second prints what's shown (test/readme.sh).
 - That a receiver still gets its message after starting afresh. The test begins near the limit, and doesn't send 4 billion levels.

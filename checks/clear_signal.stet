@@ -1,12 +1,14 @@
 // Checks that no size of message wastes a clear signal. This samples the sizes, and
 // slow/every_size.stet goes through them all.
+import spinal { NoiseFigure }
+
 import /tests/transfer
 
 const trials = 20
 
 // The most levels that messages of one size may take on average. Without `decibels`, there's no
 // noise.
-data Bound { message_size: Size, decibels: Int? = none, most: F64 }
+data Bound { message_size: Size, decibels: Int? = none, figure: NoiseFigure? = none, most: F64 }
 
 data TooManyLevels { bound: Bound, mean: F64 }
 
@@ -21,10 +23,13 @@ const examples = [
   Bound { message_size: 221, decibels: 25, most: 551 },
   Bound { message_size: 234, decibels: 25, most: 583 },
   Bound { message_size: 1013, decibels: 25, most: 2491 },
+  Bound { message_size: 62, figure: 1, most: 108 },
+  Bound { message_size: 221, decibels: 25, figure: 4, most: 551 },
+  Bound { message_size: 1013, decibels: 25, figure: 4, most: 2491 },
 ]
 
 fn check(bound: Bound) {
-  mean = transfer.mean_levels(bound.message_size, bound.decibels, trials)
+  mean = transfer.mean_levels(bound.message_size, bound.decibels, trials, bound.figure)
   if mean > bound.most { fail TooManyLevels { bound, mean } }
 }
 

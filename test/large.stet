@@ -1,17 +1,23 @@
-// Runs long messages, a wide beam and a very weak signal through the built package.
+// Runs long messages, a wide beam and a very weak signal through the built package, with and
+// without a noise figure.
 import random
-import spinal { GuessLimit, Receiver, Sender }
+import spinal { GuessLimit, NoiseFigure, Receiver, Sender }
 
 import /demo/air { Air }
 
-data Undelivered { message_size: Size }
+data Undelivered { message_size: Size, figure: NoiseFigure? }
 
 fn check_transfer(message_size: Size, limit: GuessLimit, decibels: Int, passes: Size) {
   var rng = random.new(message_size), link = Air(decibels, seed: 1)
-  var receiver = Receiver(message_size, limit)
   message = rng.bytes(message_size)
-  receiver.receive(0, link.carry(Sender(message).levels(0, passes * 2 * (message_size + 4))))
-  if receiver.decode() != :delivered(message) { fail Undelivered { message_size } }
+  levels = link.carry(Sender(message).levels(0, passes * 2 * (message_size + 4)))
+  figures: List<NoiseFigure?> = [none, link.figure()]
+  for figure in figures {
+    var receiver = Receiver(message_size, limit)
+    receiver.receive(0, levels, figure)
+    is_delivered = receiver.decode() is :delivered(bytes) and bytes == message
+    if not is_delivered { fail Undelivered { message_size, figure } }
+  }
 }
 
 fn main() {

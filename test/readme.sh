@@ -1,14 +1,18 @@
 #!/bin/sh
-# Runs the example in README.md, which callers copy, over radios that lose levels. It has to deliver
-# the message if enough can get through, and give up if not.
+# Runs the examples in README.md, which callers copy. The first goes over radios that lose levels.
+# It has to deliver the message if enough can get through, and give up if not.
 mkdir -p tmp/readme
 status=0
 
+# Prints one of the examples, counting from 1.
+example() {
+  awk -v wanted="$1" '/^```$/ { inside = 0 } inside; /^```stet$/ { inside = ++seen == wanted }' \
+    README.md | sed 's|radio/spinal|spinal|'
+}
+
 # Takes the positions that the radio hears, as a condition, and how the example's output starts.
 check() {
-  sed -n '/^```stet$/,/^```$/p' README.md \
-    | sed -e '/^```/d' -e 's|radio/spinal|spinal|' -e 's|receiver.receive(|carry(edit receiver, |' \
-    > tmp/readme/main.stet
+  example 1 | sed 's|receiver.receive(|carry(edit receiver, |' > tmp/readme/main.stet
   cat >> tmp/readme/main.stet <<END
 
 fn carry(edit receiver: Receiver, from: u64, levels: [i16]) {
@@ -31,4 +35,14 @@ check "position % 4 == 3" "Bring 22 mm fittings"
 check "position >= 5000" "Bring 22 mm fittings"
 check "position < 10" "out of range"
 check "position >= 1_000_000" "out of range"
+
+# The one that gives noise figures has to print what README.md says it does.
+example 2 > tmp/readme/main.stet
+stet build tmp/readme/main.stet -o tmp/readme/main || exit 1
+printed=$(timeout 10 tmp/readme/main)
+if ! grep -qF "That prints \`$printed\`" README.md; then
+  echo "the example with figures printed \"$printed\""
+  status=1
+fi
+
 exit $status
