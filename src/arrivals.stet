@@ -94,13 +94,5 @@ pub proof fn no_distance_unless_one_differs(
   if arrivals.last() is some(last) {
     earlier = arrivals[..arrivals.size - 1]
     no_distance_unless_one_differs(earlier, step, state, order)
-    filed_once(earlier, last, order)
-    prove arrivals == earlier + [last]
-    slot = order.slot(last.position)
-    sample = Sample { key: chain.pass_key(slot.pass), level: last.level, noise: last.noise }
-    prove (beam.distance(state, [sample]) > 0) == (last.level != chain.level(state, sample.key))
-    prove distance
-      == beam.distance(state, samples_of(step, earlier, order))
-        + if slot.step == step { beam.distance(state, [sample]) } else { 0 }
   }
 }

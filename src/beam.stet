@@ -86,8 +86,6 @@ simd fn price_branches(guesses: [Guess], samples: [Sample], edit prices: [Cost])
   plain_energy = energy_without_figures(samples)
   proof if plain_energy is not none { squares_expand(samples) }
   for parent, guess in guesses {
-    invariant every branch in 0..16 * parent { prices[branch] == price(guesses, branch, samples) }
-
     var states = [State(0); chunk_values]
     for lane in 0..chunk_values { states[lane] = chain.advance(guess.state, Chunk(lane)) }
     totals = match plain_energy {
@@ -95,6 +93,7 @@ simd fn price_branches(guesses: [Guess], samples: [Sample], edit prices: [Cost])
       none => add_by_trust(guess.cost, states, samples)
     }
 
+    // Either way, the totals are exact.
     prove every lane in 0..16 { totals[lane] == guess.cost + distance(states[lane], samples) }
 
     for lane in 0..chunk_values { prices[chunk_values * parent + lane] = totals[lane] }

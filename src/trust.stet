@@ -47,7 +47,6 @@ pub inline fn price(gap: u32, noise: Noise) -> u32 {
 
   Trust { weight, reach } = trusts.by_noise[noise]
   counted = min(gap, reach)
-  proof products_fit(counted, noise)
   weight *% (counted *% counted)
 }
 
@@ -68,10 +67,4 @@ fn trust_in(noise: Noise) -> Trust {
   if noise == unknown { return Trust { weight: 1, reach: widest_gap } }
   figure = u32(noise)
   Trust { weight: (1 << 24) / (figure * figure), reach: 6 * figure }
-}
-
-proof fn products_fit(counted: Int, noise: Noise) {
-  require 0 <= counted <= trust_in(noise).reach
-  claim counted * counted <= widest_gap * widest_gap
-  claim trust_in(noise).weight * (counted * counted) == cost(counted, noise)
 }

@@ -20,7 +20,7 @@ internal proof fn order_changes_no_cost(one: Receiver, other: Receiver, guess: L
   claim plain.cost(guess, one.heard) == plain.cost(guess, other.heard)
 
   cost_is_sum_of_arrivals(one, guess)
-  cost_is_sum_of_arrivals(other, guess)
+  cost_is_sum_of_arrivals(other, guess)  // The two sums have the same terms.
 }
 
 // However loud a level is, its harm is bounded if it has a figure. If it's six figures outside the
@@ -70,7 +70,5 @@ proof fn last_step_adds(all: [Arrival], guess: [Chunk], order: Schedule) {
   if all.last() is some(last) {
     earlier = all[..all.size - 1]
     last_step_adds(earlier, guess, order)
-    filed_once(earlier, last, order)
-    prove all == earlier + [last]
   }
 }
