@@ -46,7 +46,8 @@ pub spec fn comes_first(one: [Chunk], other: [Chunk]) -> Bool {
   }
 }
 
-// The squared distance from what was heard to the levels that a guess would have made.
+// The squared distance from what was heard to the levels that a guess would have made, with each
+// level trusted as far as its noise deserves.
 pub spec fn cost(guess: [Chunk], heard: [List<Sample>]) -> Int {
   opaque
 

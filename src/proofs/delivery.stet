@@ -3,7 +3,7 @@
 part of spinal
 
 // Noise or no noise, and whatever the limit, a message is delivered if each start of its frame is
-// nearer to what was heard than every other guess of that length.
+// cheaper than every other guess of that length.
 pub proof fn nearest_is_delivered(receiver: Receiver, message: List<u8>) {
   spec chunks = frame.chunks_for(message)
 
