@@ -63,6 +63,9 @@ pub fn Sender.levels(self, from: Position, count: Size) -> List<Level> {
 // wrong guess is likelier to pass the checksum.
 pub type GuessLimit = beam.Limit
 
+// How many of the newest levels a receiver tries by themselves, to leave a bad start behind.
+pub type WindowSize = Int where it >= 1
+
 // The levels that a receiver would like next.
 pub data Request { from: Position, count: Size }
 
@@ -72,6 +75,7 @@ pub type Outcome = delivered(List<u8>) | needs_more(Request)
 pub type Receiver {
   limit: GuessLimit,
   usual_figure: NoiseFigure?,
+  window: WindowSize? = none,
   schedule: Schedule,
   // All that has been heard, in order. This is only for claims, and takes no memory.
   arrivals: ProofOnly<List<Arrival>> = proof_only([]),
@@ -79,6 +83,8 @@ pub type Receiver {
   heard: List<List<Sample>>,
   // The most that those samples could make a guess cost.
   cost_ceiling: Cost = 0,
+  // The levels in the window, oldest first. They're in `heard` too.
+  newest: Deque<Arrival> = Deque(),
   // The position after the furthest level that has arrived.
   next: Position = 0,
   pub readonly levels_heard: Size = 0,
@@ -94,10 +100,14 @@ pub type Receiver {
 // of memory for each of those, and 300 for each guess, so check a size that came from outside.
 //
 // `usual_figure` stands for the noise of any burst that has no figure of its own.
+//
+// With a `window`, a message is delivered as soon as that many of the newest levels are enough,
+// whatever came before them. Choose about one and a half times the levels that a message takes.
 pub fn Receiver.new(
   message_size: Size,
   limit: GuessLimit = 256,
   usual_figure: NoiseFigure? = none,
+  window: WindowSize? = none,
 ) -> Receiver {
   claim result.message_size() == message_size and result.limit == limit
   claim result.usual_figure == usual_figure and result.arrivals.is_empty()
@@ -106,6 +116,7 @@ pub fn Receiver.new(
   Receiver {
     limit,
     usual_figure,
+    window,
     schedule: Schedule(steps),
     heard: List.filled(steps, List<Sample>()),
   }
@@ -159,6 +170,10 @@ inline fn Receiver.hear(edit self, position: Position, level: Level, noise: Nois
   @cost_ceiling += beam.worst_cost(level, noise)
   if @levels_heard == 0 or not schedule.is_before(position, @next) { @next = position +% 1 }
   @levels_heard += 1
+  if @window is some(size) {
+    if @newest.size == size { @newest.pop_front() }
+    @newest.push_back(Arrival { position, level, noise })
+  }
 }
 
 fn Receiver.forget(edit self) {
@@ -168,11 +183,13 @@ fn Receiver.forget(edit self) {
   @heard = List.filled(@heard.size, List<Sample>())
   @arrivals = proof_only([])
   @cost_ceiling = 0
+  @newest.clear()
   @levels_heard = 0
 }
 
 // Returns the message if a guess passes its checksum, and otherwise asks for more levels. Each
-// call starts afresh from all that has been heard.
+// call starts afresh. It tries the levels in the window, if there is one, and then all that has
+// been heard, so that a window that's too small for the signal can't stop a message.
 pub fn Receiver.decode(self) -> Outcome {
   claim if result is :delivered(message) {
     @find_frame() is some(found) and frame.is_frame_of(found, message)
@@ -198,13 +215,32 @@ pub fn Receiver.decode(self) -> Outcome {
   claim never panics
   claim terminates
 
-  found = @find_frame() else return :needs_more(@request())
+  found = @find_frame_in_window() else @find_frame() else return :needs_more(@request())
   proof frame.has_one_frame(found[..found.size - 4], found)
   :delivered(found[..found.size - frame.checksum_size])
 }
 
 fn Receiver.find_frame(self) -> List<u8>? {
   if @levels_heard < @fewest_levels() { none } else { search.find_frame(@heard, @limit) }
+}
+
+// Until a level has left the window, this would only repeat the search of all that has been heard.
+fn Receiver.find_frame_in_window(self) -> List<u8>? {
+  if @window is some(size) and @levels_heard > size { @window_alone().find_frame() } else { none }
+}
+
+// Returns a receiver like this one, that has no window and has heard just the levels in this one's.
+fn Receiver.window_alone(self) -> Receiver {
+  var alone = Receiver {
+    limit: @limit,
+    usual_figure: @usual_figure,
+    schedule: @schedule,
+    heard: List.filled(@heard.size, List<Sample>()),
+  }
+
+  for arrival in @newest { alone.hear(arrival.position, arrival.level, arrival.noise) }
+
+  alone
 }
 
 // A level carries at most a byte, so fewer than this can't determine a frame.

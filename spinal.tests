@@ -141,3 +141,17 @@ test "a receiver that starts afresh keeps its usual figure" {
   expect receiver.levels_heard == 220
   expect receiver.decode() == delivery_of("boiler")
 }
+
+test "a receiver that starts afresh empties its window, and keeps the size of it" {
+  var receiver = Receiver(3, window: 28)
+  receiver.receive(0, Sender("gas").levels(0, 28))
+  receiver.cost_ceiling = (1 << 62) - 1
+  receiver.receive(28, [32_767])
+  expect receiver.levels_heard == 1 and receiver.newest.size == 1
+
+  // The spark is the last level to leave the window.
+  receiver.receive(1000, Sender("hot").levels(1000, 27))
+  expect receiver.decode() == :needs_more(Request { from: 1027, count: 2 })
+  receiver.receive(1027, Sender("hot").levels(1027, 1))
+  expect receiver.decode() == delivery_of("hot")
+}

@@ -1,4 +1,5 @@
-// What a receiver has heard, and where each level has to be filed. Only claims use this.
+// What a receiver has heard, and where each level has to be filed. The functions are only for
+// claims.
 
 import ./beam { Sample }
 import ./chain { State }

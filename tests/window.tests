@@ -1,0 +1,125 @@
+// Receivers that have a window, using only what the package exports.
+import spinal { Level, NoiseFigure, Outcome, Position, Receiver, Request, Sender, WindowSize }
+
+import /demo/air { Air }
+
+fn sparks(count: Size) -> List<Level> { List.filled(count, Level(32_767)) }
+
+// Hears 1,000 sparks and then 28 levels of a message, as two bursts or as one.
+fn after_sparks(window: WindowSize?) -> Receiver {
+  var receiver = Receiver(3, window: window)
+  hot = Sender("hot").levels(1000, 28)
+  if each(true, false) {
+    receiver.receive(0, sparks(1000))
+    receiver.receive(1000, hot)
+  } else {
+    receiver.receive(0, sparks(1000) + hot)
+  }
+
+  receiver
+}
+
+test "a window leaves sparks behind, and they still count as heard" {
+  receiver = after_sparks(28)
+  expect receiver.decode() == :delivered("hot")
+  expect receiver.levels_heard == 1028
+}
+
+test "with no window, they swamp what follows" {
+  expect after_sparks(none).decode() == :needs_more(Request { from: 1028, count: 65 })
+}
+
+test "a spark holds a message back until it has left the window" {
+  var receiver = after_sparks(29)
+  expect receiver.decode() == :needs_more(Request { from: 1028, count: 65 })
+  receiver.receive(1028, Sender("hot").levels(1028, 1))
+  expect receiver.decode() == :delivered("hot")
+  expect receiver.levels_heard == 1029
+}
+
+test "a level that arrives twice takes two places" {
+  var receiver = after_sparks(29)
+  receiver.receive(1027, Sender("hot").levels(1027, 1))
+  expect receiver.decode() == :delivered("hot")
+}
+
+// 28 levels of a message.
+data Burst { message: Str, from: Position, figure: NoiseFigure? }
+
+fn outcome_of(bursts: [Burst], take receiver: Receiver, heard: Size) -> Outcome {
+  for burst in bursts {
+    receiver.receive(burst.from, Sender(burst.message).levels(burst.from, 28), burst.figure)
+  }
+
+  expect receiver.levels_heard == heard
+  receiver.decode()
+}
+
+test "the newest levels are the last passed in, whatever their positions and figures" {
+  gas = Burst { message: "gas", from: 500, figure: 4 }
+  hot = Burst { message: "hot", from: 0, figure: 400 }
+  expect outcome_of([gas, hot], Receiver(3, window: 28), heard: 56) == :delivered("hot")
+  expect outcome_of([hot, gas], Receiver(3, window: 28), heard: 56) == :delivered("gas")
+  expect outcome_of([gas, hot], Receiver(3), heard: 56) == :delivered("gas")
+}
+
+fn hot_or_gas(hot: NoiseFigure?, gas: NoiseFigure?, usual_figure: NoiseFigure? = none) -> Outcome {
+  var receiver = Receiver(3, usual_figure: usual_figure, window: 56)
+  receiver.receive(0, sparks(100))
+  bursts = [
+    Burst { message: "hot", from: 0, figure: hot },
+    Burst { message: "gas", from: 0, figure: gas },
+  ]
+
+  outcome_of(bursts, receiver, heard: 156)
+}
+
+test "each level in the window keeps its figure" {
+  expect hot_or_gas(hot: 4, gas: 400) == :delivered("hot")
+  expect hot_or_gas(hot: 400, gas: 4) == :delivered("gas")
+  expect hot_or_gas(hot: none, gas: 400, usual_figure: 4) == :delivered("hot")
+}
+
+// Answers each request as asked, and returns the levels that the message took. Without `decibels`,
+// there's no noise.
+fn levels_needed(message: [u8], window: WindowSize?, decibels: Int? = none) -> Size {
+  var receiver = Receiver(message.size, window: window)
+  var noise = decibels.map(ratio => Air(ratio, seed: 1))
+  while receiver.decode() is :needs_more(request) {
+    expect receiver.levels_heard < 10_000
+    sent = Sender(message).levels(request.from, request.count)
+    receiver.receive(request.from, if edit noise is some(link) { link.carry(sent) } else { sent })
+  }
+
+  expect receiver.decode() == :delivered(message)
+  receiver.levels_heard
+}
+
+test "a window that holds every level changes nothing" {
+  expect levels_needed("stopcock", each(13, 200, 1_000_000_000, Int.max_value())) == 13
+}
+
+test "a window that's too small for the message doesn't hold it back" {
+  expect levels_needed("stopcock", each(1, 11, 12)) == 13
+}
+
+test "nor does one that's too small for the signal" {
+  without = levels_needed("stopcock", window: none, decibels: -5)
+  expect without > 200
+  expect levels_needed("stopcock", window: 50, decibels: -5) == without
+}
+
+test "any bursts are taken in with any window, which changes no request" (
+  window: u8,
+  bursts: List<(Position, List<Level>, NoiseFigure?)>,
+) {
+  var receiver = Receiver(3, 4, window: Int(window) + 1), without = Receiver(3, 4)
+  for (from, levels, figure) in bursts {
+    receiver.receive(from, levels, figure)
+    without.receive(from, levels, figure)
+  }
+
+  expect receiver.levels_heard == without.levels_heard
+  expect receiver.decode() is :needs_more(_)
+  expect receiver.decode() == without.decode()
+}
