@@ -2,7 +2,7 @@
 // chunks, and sorts them all. It calls none of the package's code.
 import crc
 import random
-import spinal { GuessLimit, Level, NoiseFigure, Receiver, Sender }
+import spinal { GuessLimit, Level, NoiseFigure, Receiver, Sender, WindowSize }
 import splitmix
 
 import /demo/air { Air }
@@ -79,12 +79,18 @@ type Pair {
   size: Size,
   limit: Size,
   usual_figure: NoiseFigure?,
+  window: WindowSize?,
   receiver: Receiver,
   heard: List<Heard> = [],
 }
 
-fn Pair.new(size: Size, limit: GuessLimit, usual_figure: NoiseFigure? = none) -> Pair {
-  Pair { size, limit, usual_figure, receiver: Receiver(size, limit, usual_figure) }
+fn Pair.new(
+  size: Size,
+  limit: GuessLimit,
+  usual_figure: NoiseFigure? = none,
+  window: WindowSize? = none,
+) -> Pair {
+  Pair { size, limit, usual_figure, window, receiver: Receiver(size, limit, usual_figure, window) }
 }
 
 fn Pair.receive(edit self, from: Int, levels: [Level], figure: NoiseFigure? = none) {
@@ -96,7 +102,8 @@ fn Pair.receive(edit self, from: Int, levels: [Level], figure: NoiseFigure? = no
 
 // Returns the messages that the plain one holds, and expects the receiver to deliver the best.
 fn Pair.decode(self) -> List<List<u8>> {
-  passing = plain_decode(@size, @limit, @heard)
+  var passing = plain_decode(@size, @limit, @heard.last_items(@window else 0))
+  if passing.is_empty() { passing = plain_decode(@size, @limit, @heard) }
   match passing.first() {
     some(best) => expect @receiver.decode() == :delivered(best)
     none => expect @receiver.decode() is :needs_more(_)
@@ -107,6 +114,7 @@ fn Pair.decode(self) -> List<List<u8>> {
 
 type ShortMessage = List<u8> where it.size <= 5
 type SmallLimit = Int where 1 <= it <= 40
+type SmallWindow = Int where 1 <= it <= 40
 type Decibels = Int where 0 <= it <= 40
 
 test "the sender agrees with the plain one" (message: List<u8>, position: u32) {
@@ -116,8 +124,8 @@ test "the sender agrees with the plain one" (message: List<u8>, position: u32) {
 }
 
 // Compares every attempt of a transfer, so it covers those that only just fail or pass.
-fn compare_transfer(message: [u8], limit: GuessLimit, take link: Air) {
-  var pair = Pair(message.size, limit)
+fn compare_transfer(message: [u8], limit: GuessLimit, take link: Air, window: WindowSize? = none) {
+  var pair = Pair(message.size, limit, window: window)
   while pair.receiver.decode() is :needs_more(request) {
     expect pair.decode().is_empty()
     pair.receive(Int(request.from), link.carry(Sender(message).levels(request.from, request.count)))
@@ -162,6 +170,34 @@ test "they agree on bursts with any figures, which overlap and have sparks" (
   for _ in 0..8 {
     from = rng.below(48)
     var levels = link.carry(Sender(message).levels(u64(from), 6))
+    if rng.chance(0.2) { levels[0] = Level(rng.between(-32_768, 32_767)) }
+    pair.receive(from, levels, figures[rng.below(figures.size)])
+    _ = pair.decode()
+  }
+}
+
+test "they agree on a transfer with any window" (
+  message: [u8; 2],
+  limit: SmallLimit,
+  window: SmallWindow,
+  seed: u16,
+) {
+  compare_transfer(message, limit, Air(15, seed), window)
+}
+
+// The window often delivers one message where all that was heard would deliver the other, or none.
+test "they agree on any window, when a second sender takes over among sparks" (
+  messages: [[u8; 2]; 2],
+  limit: SmallLimit,
+  window: SmallWindow,
+  seed: u16,
+) {
+  figures: List<NoiseFigure?> = [none, none, 4, 13, 416]
+  var rng = random.stream(seed, 1), link = Air(30, seed)
+  var pair = Pair(2, limit, figures[rng.below(figures.size)], window)
+  for burst in 0..6 {
+    from = rng.below(100)
+    var levels = link.carry(Sender(messages[burst / 3]).levels(u64(from), rng.between(1, 24)))
     if rng.chance(0.2) { levels[0] = Level(rng.between(-32_768, 32_767)) }
     pair.receive(from, levels, figures[rng.below(figures.size)])
     _ = pair.decode()
