@@ -1,0 +1,61 @@
+// Checks how many levels a message takes at 15 dB when the receiver has a window. Nothing is lost,
+// and each request is answered as asked.
+import parallel
+import random
+import spinal { Level, NoiseFigure, Receiver, Sender }
+
+import /demo/air { Air }
+
+const trials = 100
+const message_size = 32
+const window = 200
+
+type Start = good | spark_at_20 | flipped_until(Int)
+
+// The most levels that messages may take on average.
+data Bound { start: Start, usual_figure: NoiseFigure? = none, most: F64 }
+
+data TooManyLevels { bound: Bound, mean: F64 }
+data WrongMessage { bound: Bound, seed: Int }
+data Undelivered { bound: Bound, seed: Int }
+
+const bounds = [
+  Bound { start: :good, most: 140 },
+  Bound { start: :spark_at_20, most: 235 },
+  Bound { start: :flipped_until(1000), usual_figure: 13, most: 1230 },
+]
+
+fn Start.heard_as(self, level: Level, position: Int) -> Level {
+  match self {
+    :spark_at_20 if position == 20 => 30_000
+    :flipped_until(end) if position < end => -level
+    else => level
+  }
+}
+
+fn levels_needed(bound: Bound, seed: Int) -> Size {
+  var rng = random.stream(seed, 1), link = Air(15, seed)
+  var receiver = Receiver(message_size, usual_figure: bound.usual_figure, window: window)
+  message = rng.bytes(message_size)
+  sender = Sender(message)
+  while receiver.decode() is :needs_more(request) {
+    if receiver.levels_heard > 100_000 { fail Undelivered { bound, seed } }
+    var levels = link.carry(sender.levels(request.from, request.count))
+    for offset, edit level in levels {
+      level = bound.start.heard_as(level, Int(request.from) + offset)
+    }
+
+    receiver.receive(request.from, levels)
+  }
+
+  if receiver.decode() != :delivered(message) { fail WrongMessage { bound, seed } }
+  receiver.levels_heard
+}
+
+fn main() {
+  for bound in bounds {
+    needed = parallel.filled_by(trials, seed => levels_needed(bound, seed))
+    mean = F64(needed.sum()) / F64(trials)
+    if mean > bound.most { fail TooManyLevels { bound, mean } }
+  }
+}
