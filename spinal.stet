@@ -3,10 +3,11 @@
 
 pub module
 
-part src/proofs/delivery, src/proofs/figures
+part src/proofs/delivery, src/proofs/figures, src/proofs/window
 
 import ./src/arrivals {
-  Arrival, arrivals_of, ceiling_of, differs, filed_once, follows_furthest, samples_of,
+  Arrival, arrivals_of, ceiling_of, differs, filed_once, follows_furthest, part_of_ceiling,
+  samples_of,
 }
 import ./src/beam { Beam, Sample }
 import ./src/chain
@@ -91,6 +92,7 @@ pub type Receiver {
 } where heard.size == schedule.steps and heard.size % 2 == 0
   claim @schedule == Schedule(@heard.size)
   claim every step, samples in @heard { samples == samples_of(step, @arrivals, @schedule) }
+  claim @newest.items() == @in_window()
   claim @levels_heard == @arrivals.size
   claim follows_furthest(@next, @arrivals)
   claim @cost_ceiling == beam.ceiling_of_steps(@heard) and @cost_ceiling == ceiling_of(@arrivals)
@@ -110,7 +112,8 @@ pub fn Receiver.new(
   window: WindowSize? = none,
 ) -> Receiver {
   claim result.message_size() == message_size and result.limit == limit
-  claim result.usual_figure == usual_figure and result.arrivals.is_empty()
+  claim result.usual_figure == usual_figure and result.window == window
+  claim result.arrivals.is_empty()
 
   steps = frame.chunk_count(message_size)
   Receiver {
@@ -137,7 +140,7 @@ pub fn Receiver.receive(edit self, from: Position, levels: [Level], figure: Nois
   claim if all.size <= 4_000_000_000 or ceiling_of(all) < 1 << 62 { @arrivals == all }
   claim @arrivals.size <= all.size and @arrivals == all[all.size - @arrivals.size..]
   claim @message_size() == (old self).message_size() and @limit == old @limit
-  claim @usual_figure == old @usual_figure
+  claim @usual_figure == old @usual_figure and @window == old @window
   claim never panics
   claim terminates
 
@@ -160,7 +163,7 @@ inline fn Receiver.hear(edit self, position: Position, level: Level, noise: Nois
   proved require @cost_ceiling + beam.worst_cost(level, noise) < 1 << 62
   claim @arrivals == old @arrivals + [Arrival { position, level, noise }]
   claim @heard.size == old @heard.size and @limit == old @limit
-  claim @usual_figure == old @usual_figure
+  claim @usual_figure == old @usual_figure and @window == old @window
   claim never panics
 
   slot = @schedule.slot(position)
@@ -178,7 +181,7 @@ inline fn Receiver.hear(edit self, position: Position, level: Level, noise: Nois
 
 fn Receiver.forget(edit self) {
   claim @arrivals.is_empty() and @heard.size == old @heard.size and @limit == old @limit
-  claim @usual_figure == old @usual_figure
+  claim @usual_figure == old @usual_figure and @window == old @window
 
   @heard = List.filled(@heard.size, List<Sample>())
   @arrivals = proof_only([])
@@ -192,29 +195,46 @@ fn Receiver.forget(edit self) {
 // been heard, so that a window that's too small for the signal can't stop a message.
 pub fn Receiver.decode(self) -> Outcome {
   claim if result is :delivered(message) {
-    @find_frame() is some(found) and frame.is_frame_of(found, message)
+    (@find_frame_in_window() else @find_frame()) is some(found)
+      and frame.is_frame_of(found, message)
   } else {
-    @find_frame() is none
+    @find_frame_in_window() is none and @find_frame() is none
   }
 
-  // What's delivered is one of the final guesses, and the best of those that pass.
-  claim if result is :delivered(message) { @has_finalist(message) }
+  // What's delivered is one of the final guesses, and the best of those that pass. It's from the
+  // window if that has any, and otherwise from all that has been heard.
+  spec recent = @attempt_on(@in_window())
+  spec whole = @attempt_on(@arrivals)
+  claim if result is :delivered(message) {
+    recent.can_deliver(message) or whole.can_deliver(message)
+  }
+
   claim every other: List<u8> {
-    if @levels_heard >= @message_size() + 4 and @has_finalist(other) {
-      result is :delivered(message)
-        and not plain.beats(frame.chunks_for(other), frame.chunks_for(message), @heard)
+    if recent.can_deliver(other) {
+      result is :delivered(message) and recent.prefers(message, other)
     }
   }
 
-  // Whatever it does to get there, it only ever has one beam, with the caller's limit.
+  claim every other: List<u8> {
+    if whole.can_deliver(other) {
+      result is :delivered(message)
+        and (recent.can_deliver(message) or whole.prefers(message, other))
+    }
+  }
+
+  // Whatever it does to get there, it only ever has one beam at a time, with the caller's limit. A
+  // beam ends with the search that made it, and a search is only counted once it has ended.
   claim before Beam.new(limit) { limit == @limit }
-  claim Beam.new.calls.size <= 1
+  claim before Beam.new(_) { Beam.new.calls.size <= search.find_frame.calls.size }
+  claim Beam.new.calls.size <= if @window is none { 1 } else { 2 }
 
   claim if result is :needs_more(request) { request.count >= 1 }
   claim if result is :needs_more(request) { follows_furthest(request.from, @arrivals) }
   claim never panics
   claim terminates
 
+  prove whole.heard == @heard
+  prove if @window is some(size) and @levels_heard <= size { @in_window() == @arrivals }
   found = @find_frame_in_window() else @find_frame() else return :needs_more(@request())
   proof frame.has_one_frame(found[..found.size - 4], found)
   :delivered(found[..found.size - frame.checksum_size])
@@ -231,6 +251,12 @@ fn Receiver.find_frame_in_window(self) -> List<u8>? {
 
 // Returns a receiver like this one, that has no window and has heard just the levels in this one's.
 fn Receiver.window_alone(self) -> Receiver {
+  claim result.arrivals == @in_window()
+  claim result.heard.size == @heard.size and result.limit == @limit
+  claim result.heard == @attempt_on(@in_window()).heard
+  claim never panics
+  claim terminates
+
   var alone = Receiver {
     limit: @limit,
     usual_figure: @usual_figure,
@@ -238,7 +264,12 @@ fn Receiver.window_alone(self) -> Receiver {
     heard: List.filled(@heard.size, List<Sample>()),
   }
 
-  for arrival in @newest { alone.hear(arrival.position, arrival.level, arrival.noise) }
+  for at, arrival in @newest {
+    invariant alone.arrivals == @in_window()[..at]
+
+    proof part_of_ceiling(@arrivals, @arrivals.size - @newest.size, at)
+    alone.hear(arrival.position, arrival.level, arrival.noise)
+  }
 
   alone
 }
@@ -255,8 +286,34 @@ fn Receiver.request(self) -> Request {
 
 spec fn Receiver.message_size(self) -> Int { @heard.size / 2 - frame.checksum_size }
 
-// Whether this message, with its checksum, is among the guesses that are kept to the end.
-spec fn Receiver.has_finalist(self, message: [u8]) -> Bool {
-  message.size == @message_size()
+// The newest levels, as many as the window holds. With no window, there are none.
+spec fn Receiver.in_window(self) -> List<Arrival> {
+  @arrivals[max(@arrivals.size - (@window else 0), 0)..]
+}
+
+// Whether the levels in the window could deliver this message by themselves.
+spec fn Receiver.window_has(self, message: [u8]) -> Bool {
+  @attempt_on(@in_window()).can_deliver(message)
+}
+
+// All that an attempt at decoding goes by. `heard` has the samples of each step.
+spec data Attempt { levels: Int, heard: List<List<Sample>>, limit: Int }
+
+spec fn Receiver.attempt_on(self, levels: [Arrival]) -> Attempt {
+  heard = range_list(0, @heard.size).map(step => samples_of(step, levels, @schedule))
+  Attempt { levels: levels.size, heard, limit: @limit }
+}
+
+// Whether there are enough levels to try, and this message, with its checksum, is among the guesses
+// that are kept to the end.
+spec fn Attempt.can_deliver(self, message: [u8]) -> Bool {
+  message.size == @heard.size / 2 - frame.checksum_size
+    and @levels >= message.size + 4
     and plain.kept(@heard, @limit, @heard.size).has(frame.chunks_for(message))
+}
+
+// Whether this message can be delivered, and the other one doesn't beat it.
+spec fn Attempt.prefers(self, message: [u8], other: [u8]) -> Bool {
+  @can_deliver(message)
+    and not plain.beats(frame.chunks_for(other), frame.chunks_for(message), @heard)
 }

@@ -50,6 +50,15 @@ pub spec fn ceiling_of(arrivals: [Arrival]) -> Int {
   arrivals.sum(arrival => beam.worst_cost(arrival.level, arrival.noise))
 }
 
+// Some levels in a row, and the one after them, can't cost more than all of the levels could.
+pub proof fn part_of_ceiling(arrivals: [Arrival], from: Int, count: Int) {
+  require 0 <= from, 0 <= count, from + count < arrivals.size
+
+  spec next = arrivals[from + count]
+  claim ceiling_of(arrivals[from..][..count]) + beam.worst_cost(next.level, next.noise)
+    <= ceiling_of(arrivals)
+}
+
 // The levels that were sent from one step of the chain, each with the key of its own pass.
 pub spec fn samples_of(step: Int, arrivals: [Arrival], order: Schedule) -> List<Sample> {
   opaque

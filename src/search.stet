@@ -17,6 +17,7 @@ pub fn find_frame(heard: [List<Sample>], limit: Limit) -> List<u8>? {
   require heard.size % 2 == 0
   proved require beam.ceiling_of_steps(heard) < 1 << 62
   claim never panics
+  claim Beam.new.calls.size == 1
   spec finalists = plain.kept(heard, limit, heard.size)
   claim if result is some(found) {
     frame.passes(found) and finalists.has(frame.chunks_of(found))

@@ -1,5 +1,8 @@
 // When a message is sure to be delivered. A receiver that never delivered, or that read a level
 // differently from how it was sent, would break these.
+//
+// Only a message that the levels in a window deliver by themselves can come first. With no window,
+// there's no such message.
 part of spinal
 
 // Noise or no noise, and whatever the limit, a message is delivered if each start of its frame is
@@ -10,11 +13,12 @@ pub proof fn nearest_is_delivered(receiver: Receiver, message: List<u8>) {
   require message.size == receiver.message_size(), receiver.levels_heard >= message.size + 4
   require every steps in 0..=chunks.size { is_nearest(chunks[..steps], receiver.heard) }
 
-  claim receiver.decode() is :delivered(bytes) and bytes == message
+  claim receiver.decode() is :delivered(bytes) and (bytes == message or receiver.window_has(bytes))
 
   nearest_is_kept(chunks, receiver.heard, receiver.limit, chunks.size)
-  prove receiver.has_finalist(message)
-  if receiver.decode() is :delivered(bytes) {
+  prove receiver.attempt_on(receiver.arrivals).heard == receiver.heard
+  prove receiver.attempt_on(receiver.arrivals).can_deliver(message)
+  if receiver.decode() is :delivered(bytes) and not receiver.window_has(bytes) {
     prove frame.chunks_for(bytes) == chunks
     frame.chunks_tell_frames_apart(frame.sealed(bytes), frame.sealed(message))
   }
@@ -30,7 +34,7 @@ pub proof fn clean_signal_is_delivered(receiver: Receiver, message: List<u8>, se
   require every arrival in receiver.arrivals { arrival.level == sender.level(arrival.position) }
   require every step in 0..chunks.size { receiver.pins_down(chunks, step) }
 
-  claim receiver.decode() is :delivered(bytes) and bytes == message
+  claim receiver.decode() is :delivered(bytes) and (bytes == message or receiver.window_has(bytes))
 
   prove every step in 0..chunks.size { only_fit(chunks, receiver.heard, step) } by {
     state = chain.state_after(chunks[..step + 1])
