@@ -149,6 +149,8 @@ pub fn Receiver.receive(edit self, from: Position, levels: [Level], figure: Nois
     spec so_far = old @arrivals + burst[..offset]
 
     invariant if ceiling_of(so_far) < 1 << 62 { @arrivals == so_far }
+
+    // Even after starting afresh, what's kept is the newest, which the window relies on.
     invariant @arrivals.size <= so_far.size and @arrivals == so_far[so_far.size - @arrivals.size..]
 
     spec next = Arrival { position: from +% u64(offset), level, noise }

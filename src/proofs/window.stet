@@ -12,10 +12,8 @@ internal proof fn the_past_is_left_behind(receiver: Receiver, fresh: Receiver, e
   }
 
   attempt = receiver.attempt_on(receiver.in_window())
-  prove receiver.in_window() == fresh.arrivals
   prove fresh.attempt_on(fresh.arrivals) == attempt
   if fresh.decode() is :delivered(message) {
-    prove attempt.can_deliver(message)
     if receiver.decode() is :delivered(bytes) { only_one_is_best(attempt, message, bytes) }
   }
 }
@@ -30,9 +28,7 @@ internal proof fn a_window_holds_nothing_back(receiver: Receiver, without: Recei
   }
 
   attempt = receiver.attempt_on(receiver.arrivals)
-  prove without.attempt_on(without.arrivals) == attempt
   if without.decode() is :delivered(message) {
-    prove attempt.can_deliver(message)
     if receiver.decode() is :delivered(bytes) and not receiver.window_has(bytes) {
       only_one_is_best(attempt, message, bytes)
     }
@@ -50,6 +46,5 @@ proof fn only_one_is_best(attempt: Attempt, one: [u8], other: [u8]) {
   claim one == other
 
   plain.kept_in_order(attempt.heard, attempt.limit, attempt.heard.size)
-  prove frame.chunks_for(one) == frame.chunks_for(other)
   frame.chunks_tell_frames_apart(frame.sealed(one), frame.sealed(other))
 }
