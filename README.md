@@ -40,7 +40,7 @@ fn main() {
 |-|-|
 | `Sender(message)` | Runs any bytes through the chain. |
 | `sender.levels(from, count)` | Returns levels from any position in the stream, each from -128 to 127. `level(position)` returns one. |
-| `Receiver(message_size, limit: 256, usual_figure: none)` | Starts on one message, and holds at most `limit` guesses. `usual_figure` stands for any burst that has no noise figure of its own. |
+| `Receiver(message_size, limit: 256, usual_figure: none, window: none)` | Starts on one message, and holds at most `limit` guesses. `usual_figure` stands for any burst that has no noise figure of its own. `window` is how many of the newest levels to try by themselves. |
 | `receiver.receive(from, levels, figure: none)` | Takes in a burst of i16s, with its noise figure if it has one. Bursts may be lost, out of order or sent again. |
 | `receiver.decode()` | Returns `:delivered(bytes)` or `:needs_more(request)`. |
 
@@ -49,7 +49,7 @@ Your link has five jobs:
 - Check a size or a request's count that came over the air, since a huge one ends the program. Decoding takes about `size * (8 * limit + 200) + 300 * limit` bytes of memory.
 - Keep messages apart. A level doesn't say which message it's from, so a late burst of an earlier one of the same size can deliver that again.
 - Scale what's heard back to the sender's range, as a gain control does. Scale its noise figure with it.
-- Give every burst a noise figure, its own or the usual one, and then sparks can be passed in as they're heard. If you give no figures, leave out samples that a spark has swamped. Distances are squared, so one such sample that's far louder than the usual noise can take hundreds of passes to outweigh.
+- Give every burst a noise figure, its own or the usual one, and then sparks can be passed in as they're heard. If you give no figures, leave out samples that a spark has swamped, or use a window. Distances are squared, so one such sample that's far louder than the usual noise can take hundreds of passes to outweigh.
 
 The demo sends a job to a plumber through simulated noise. It takes 111 levels in the street, and 3,297 in the basement. On a walk up to the street, with the first 100 levels heard in the basement, it takes 746 without noise figures and 203 with them.
 
@@ -117,6 +117,64 @@ Figures have limits:
 - A rough one will do, as the table shows, though a long message feels it more. At 25 dB, 1,500 bytes take a fifth more levels with a figure of 2 than with 4. One that's far too small slows a message, or can stop it, since the right guess's gaps are then clipped like any other's. If in doubt, go higher.
 - A link that gives any figures should cover every burst, if only by a usual figure. Beside levels that have figures, one with none is trusted least, however clear it was, and a spark in it isn't clipped.
 
+## Leaving a bad start behind
+
+A job can start badly, when the radio locks on upside down, or a spark gets through with no figure. A receiver goes on paying for those levels long after the air has cleared. Give it a window, which is a number of levels from 1 up, and it delivers a message as soon as that many of the newest are enough, whatever came before them.
+
+```stet
+import radio/spinal { Receiver, Sender }
+
+fn main() {
+  message = "Bring 22 mm fittings"
+  sender = Sender(message)
+  var receiver = Receiver(message.size, window: 120), sent: u64 = 0
+  loop {
+    match receiver.decode() {
+      :delivered(bytes) => {
+        Console.print("{bytes.utf8_lossy()}, in {receiver.levels_heard} levels")
+        return
+      }
+      :needs_more(request) => {
+        if sent >= 10_000 { break }
+
+        // This stands in for your radio, which hears a spark in its first burst.
+        var heard = sender.levels(sent, request.count)
+        if sent == 0 { heard[20] = 30_000 }
+
+        receiver.receive(sent, heard)
+        sent += u64(request.count)
+      }
+    }
+  }
+
+  Console.print("out of range")
+}
+```
+
+That prints `Bring 22 mm fittings, in 143 levels`.
+
+- The newest levels are the last that you passed in, whatever their positions. Within a burst, later ones are newer, and one that arrives twice takes two places. Each keeps its position and its figure.
+- `decode` tries the window first. If that delivers nothing, it tries all that has been heard, so no window makes a message take more levels than it would without one.
+- `levels_heard` and the requests go by everything that has arrived.
+
+**To choose a window,** take the levels that a message needs in the weakest signal that you expect once the air has cleared, and add half. A 32-byte message needs about 80 at 25 dB, 130 at 15 dB and 320 at 5 dB, so 200 suits 15 dB. For other sizes, those grow roughly in proportion to `size + 4`. A window that's too small is never enough, and doesn't help. One that's too large takes longer to be rid of the bad levels. If in doubt, go larger.
+
+These are the mean levels for 100 random 32-byte messages at 15 dB, with the default limit and nothing lost. checks/window.stet holds a window of 200 to at most 140, 235 and 1,230.
+
+| Window | A good start | A spark at position 20, with no figure | The first 1,000 upside down, with a figure of 13 |
+|-:|-:|-:|-:|
+| None | 129 | 16,667 | 1,880 |
+| 100 | 129 | 16,667 | 1,880 |
+| 150 | 129 | 179 | 1,216 |
+| 200 | 129 | 229 | 1,216 |
+| 400 | 129 | 424 | 1,334 |
+| 1,000 | 129 | 1,044 | 1,567 |
+
+A window has costs and limits:
+- It saves no memory, since older levels are still kept. Each level in it takes 16 bytes or more besides, and 8 or more during `decode`. Room that isn't filled takes none.
+- Once a level has left it, an attempt may search twice, which gives a wrong guess two chances to pass the checksum. At the default limit, that takes up to about twice as long. At a limit of 1, a very large window can take five or six times as long, since its levels are filed again for each attempt.
+- It doesn't keep messages apart. When the window isn't enough, an earlier message's levels can still deliver that.
+
 ## Listening in time slots
 
 A handset may sleep while the sender streams. Loss that repeats regularly can delay a message of any size, but doesn't shut it out.
@@ -162,15 +220,16 @@ A frame is the message and its CRC-32C (src/frame.stet). Each half byte gives a 
 
 ## What's proved
 
-These follow a level from `receive` to the message that `decode` delivers, for every size and limit, with noise figures or without.
+These follow a level from `receive` to the message that `decode` delivers, for every size and limit, with noise figures or without, and with any window or none.
 
-- **Filing.** Each level that's received is filed under its own step and pass, once for each time that it arrives. It keeps its burst's figure, or else has the usual one. None is forgotten in the first 4 billion, whatever their figures. After that, if a cost could overflow, the receiver forgets them and starts afresh, with the same usual figure.
-- **The limit.** `decode` makes at most one beam, with your limit, and a beam never holds more guesses than its limit. The scratch prices of each guess's 16 branches don't count as guesses.
-- **Costs.** A guess costs exactly the sum of what each level from its steps adds, by the formula under Noise figures. With no figures, that's the squared distance from its levels to what was heard. So long as nothing is forgotten, the order in which levels arrive changes no cost.
+- **Filing.** Each level that's received is filed under its own step and pass, once for each time that it arrives. It keeps its burst's figure, or else has the usual one. None is forgotten in the first 4 billion, whatever their figures. After that, if a cost could overflow, the receiver forgets them and starts afresh, with the same usual figure and an empty window of the same size.
+- **The limit.** `decode` has at most one beam at a time, with your limit. It makes at most one, or two with a window, and a beam never holds more guesses than its limit. The scratch prices of each guess's 16 branches don't count as guesses.
+- **Costs.** A guess costs exactly the sum of what each level from its steps adds, by the formula under Noise figures. With no figures, that's the squared distance from its levels to what was heard. So long as nothing is forgotten, the order in which levels arrive changes no cost over all that was heard. It does decide which are in a window.
 - **Sparks.** No level that has a figure adds more than `36 * 2^24` to a guess's cost. One that's at least six figures outside the sender's range adds the same to every guess of the same length (src/proofs/figures.stet).
 - **Keeping the cheapest.** At each step, a guess is kept exactly when fewer than `limit` of its rivals beat it. The cheaper one wins, and a tie goes to dictionary order over all of their bits. src/plain.stet says this in a few lines, and the decoder is proved to match it.
-- **The answer.** What's delivered is a guess that was kept to the end, and whose checksum passes. Once `size + 4` levels have been heard, `decode` delivers whenever there's such a guess, and picks the cheapest, with the same rule for ties. Otherwise it asks for at least one more level, starting after the furthest that has arrived.
-- **Delivery.** Once that many have been heard, your message is delivered in either of two cases (src/proofs/delivery.stet).
+- **The window.** It holds exactly the newest levels, each with its position and figure. If a receiver with the same size and limit, and no window, would deliver a message from just those, this one delivers that message, whatever came before. If that receiver would deliver one from all that was heard, this one delivers too, and it's the same message unless the window has its own (src/proofs/window.stet).
+- **The answer.** What's delivered is a guess that was kept to the end, and whose checksum passes. Once `size + 4` levels have been heard, `decode` delivers whenever there's such a guess, and picks the cheapest, with the same rule for ties. That goes first for the levels in the window, if it holds that many, and then for all that were heard. If neither has such a guess, it asks for at least one more level, starting after the furthest that has arrived.
+- **Delivery.** Once that many have been heard, your message is delivered in either of two cases (src/proofs/delivery.stet). Only a message that the levels in a window deliver by themselves can come in its place.
   - There's no noise, and for each four bits of the frame, each of the 15 other values would have changed some level that was heard from that step. It doesn't matter what else was lost, late or repeated.
   - There's any noise, but each start of the frame costs less than every other guess of that length.
 - **No crashes.** `receive` and `decode` always return and never panic, whatever the levels, positions and figures, as long as memory lasts.
@@ -179,22 +238,23 @@ These follow a level from `receive` to the message that `decode` delivers, for e
 
 The proofs stop here:
 - They don't say that either case of delivery ever comes about. That depends on the hashes and the noise, and is only tested.
-- A wrong guess can still pass the checksum by chance, about `limit` times in 2^32 attempts, which is once in 17 million at the default limit. A noisy message takes tens of attempts, so at 50 each, about one message in 340,000 is wrong. The checksum is checked on every delivery.
+- A wrong guess can still pass the checksum by chance, about `limit` times in 2^32 attempts, which is once in 17 million at the default limit. A noisy message takes tens of attempts, so at 50 each, about one message in 340,000 is wrong. A window can double that. The checksum is checked on every delivery.
 - A receiver keeps each level in 8 bytes or more, so one that never gives up can run out of memory. `Receiver(size)` can also panic or run out of memory if the size is absurd, so check it first.
 - The claims use the code's own hashes and order of steps, so they'd still hold if those changed at both ends.
 - They take Stet's standard library, including its CRC-32C, to do what it claims.
 
 ## What's only tested
 
-- That the levels on the air stay the same, and that the hashes mix well. Both ends are compared with a slow, plain model, attempt by attempt, including scattered bursts, mixed figures and two senders at once.
+- That the levels on the air stay the same, and that the hashes mix well. Both ends are compared with a slow, plain model, attempt by attempt, including scattered bursts, mixed figures, windows and two senders at once.
 - That messages get through noise, interference and loss, whether random or regular, and take fewer levels when the signal is clearer. So is the reason that regular loss can't shut one out, which is that evenly spaced positions reach every step.
 - How many levels a request asks for, that the first starts at 0, and that nothing is decoded before `size + 4` levels.
 - That no size of message is unlucky, as above.
 - That figures save as many levels as the table says, and change no request.
+- That a window of 200 keeps within the bounds above, and that a window changes no request's size. The table's other rows, and a window's time and memory, were measured by hand.
 - That an attempt with figures takes at most twice as long as one without, on a sample of signals, figures and limits (checks/figure_time.stet).
 - That with nothing lost, 32-byte messages average at least 3.23 bits a level at 25 dB, 1.85 at 15 dB and 0.75 at 5 dB (checks/rate.stet).
 - That with nothing lost, messages of 3, 20 and 45 bytes together take at most 5% more levels or decoding work than if every pass went in the same order, at each of those ratios (checks/fixed_order.stet). The work is counted, and isn't timed.
 - That an attempt at 32 KiB takes at most twice as long for each byte as one at 512 bytes (checks/long_message.stet).
 - That making a sender and a receiver takes at most a fiftieth as long as one attempt, at 1,500 bytes and at 64 KiB, with the default limit (checks/setup_time.stet).
-- That the first example delivers or gives up, over radios that lose levels, and that the second prints what's shown (test/readme.sh).
+- That the first example delivers or gives up, over radios that lose levels, and that the other two print what's shown (test/readme.sh).
 - That a receiver still gets its message after starting afresh. The test begins near the limit, and doesn't send 4 billion levels.

@@ -36,13 +36,15 @@ check "position >= 5000" "Bring 22 mm fittings"
 check "position < 10" "out of range"
 check "position >= 1_000_000" "out of range"
 
-# The one that gives noise figures has to print what README.md says it does.
-example 2 > tmp/readme/main.stet
-stet build tmp/readme/main.stet -o tmp/readme/main || exit 1
-printed=$(timeout 10 tmp/readme/main)
-if ! grep -qF "That prints \`$printed\`" README.md; then
-  echo "the example with figures printed \"$printed\""
-  status=1
-fi
+# The ones with noise figures and a window have to print what README.md says they do.
+for number in 2 3; do
+  example $number > tmp/readme/main.stet
+  stet build tmp/readme/main.stet -o tmp/readme/main || exit 1
+  printed=$(timeout 10 tmp/readme/main)
+  if ! grep -qF "That prints \`$printed\`" README.md; then
+    echo "example $number printed \"$printed\""
+    status=1
+  fi
+done
 
 exit $status
