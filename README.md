@@ -228,7 +228,7 @@ These follow a level from `receive` to the message that `decode` delivers, for e
 - **Sparks.** No level that has a figure adds more than `36 * 2^24` to a guess's cost. One that's at least six figures outside the sender's range adds the same to every guess of the same length (src/proofs/figures.stet).
 - **Keeping the cheapest.** At each step, a guess is kept exactly when fewer than `limit` of its rivals beat it. The cheaper one wins, and a tie goes to dictionary order over all of their bits. src/plain.stet says this in a few lines, and the decoder is proved to match it.
 - **The window.** It holds exactly the newest levels, each with its position and figure. If a receiver with the same size and limit, and no window, would deliver a message from just those, this one delivers that message, whatever came before. If that receiver would deliver one from all that was heard, this one delivers too, and it's the same message unless the window has its own (src/proofs/window.stet).
-- **The answer.** What's delivered is a guess that was kept to the end, and whose checksum passes. Once `size + 4` levels have been heard, `decode` delivers whenever there's such a guess, and picks the cheapest, with the same rule for ties. That goes first for the levels in the window, if it holds that many, and then for all that were heard. If neither has such a guess, it asks for at least one more level, starting after the furthest that has arrived.
+- **The answer.** What's delivered is a guess that was kept to the end, and whose checksum passes. Once `size + 4` levels have been heard, and not before, `decode` delivers whenever there's such a guess, and picks the cheapest, with the same rule for ties. That goes first for the levels in the window, if it holds that many, and then for all that were heard. If neither has such a guess, it asks for at least one more level, starting after the furthest that has arrived.
 - **Delivery.** Once that many have been heard, your message is delivered in either of two cases (src/proofs/delivery.stet). Only a message that the levels in a window deliver by themselves can come in its place.
   - There's no noise, and for each four bits of the frame, each of the 15 other values would have changed some level that was heard from that step. It doesn't matter what else was lost, late or repeated.
   - There's any noise, but each start of the frame costs less than every other guess of that length.
@@ -247,7 +247,7 @@ The proofs stop here:
 
 - That the levels on the air stay the same, and that the hashes mix well. Both ends are compared with a slow, plain model, attempt by attempt, including scattered bursts, mixed figures, windows and two senders at once.
 - That messages get through noise, interference and loss, whether random or regular, and take fewer levels when the signal is clearer. So is the reason that regular loss can't shut one out, which is that evenly spaced positions reach every step.
-- How many levels a request asks for, that the first starts at 0, and that nothing is decoded before `size + 4` levels.
+- How many levels a request asks for, and that the first starts at 0.
 - That no size of message is unlucky, as above.
 - That figures save as many levels as the table says, and change no request.
 - That a window of 200 keeps within the bounds above, and that a window changes no request's size. The table's other rows, and a window's time and memory, were measured by hand.
