@@ -222,23 +222,24 @@ A frame is the message and its CRC-32C (src/frame.stet). Each half byte gives a 
 
 These follow a level from `receive` to the message that `decode` delivers, for every size and limit, with noise figures or without, and with any window or none.
 
-- **Filing.** Each level that's received is filed under its own step and pass, once for each time that it arrives. It keeps its burst's figure, or else has the usual one. None is forgotten in the first 4 billion, whatever their figures. After that, if a cost could overflow, the receiver forgets them and starts afresh, with the same usual figure and an empty window of the same size.
-- **The limit.** `decode` has at most one beam at a time, with your limit. It makes at most one, or two with a window, and a beam never holds more guesses than its limit. The scratch prices of each guess's 16 branches don't count as guesses.
-- **Costs.** A guess costs exactly the sum of what each level from its steps adds, by the formula under Noise figures. With no figures, that's the squared distance from its levels to what was heard. So long as nothing is forgotten, the order in which levels arrive changes no cost over all that was heard. It does decide which are in a window.
+- **Filing.** Each level that's received is filed under its own step and pass, once for each time that it arrives. It keeps its burst's figure, or else has the usual one. None is forgotten in the first 4 billion, whatever their figures. After that, levels are only forgotten if a cost could overflow, and the receiver keeps its usual figure and the size of its window. That it then starts afresh, with an empty window, is only tested.
+- **The limit.** `decode` searches at most once, or twice with a window, one search after the other. No step of a search keeps more guesses than your limit. The scratch prices of each guess's 16 branches don't count as guesses.
+- **Costs.** A guess costs exactly the sum of what each level from its steps adds, by the formula under Noise figures. With no figures, that's the squared distance from its levels to what was heard. The order in which levels arrive changes no cost, except by deciding which are in a window, or are forgotten.
 - **Sparks.** No level that has a figure adds more than `36 * 2^24` to a guess's cost. One that's at least six figures outside the sender's range adds the same to every guess of the same length (src/proofs/figures.stet).
 - **Keeping the cheapest.** At each step, a guess is kept exactly when fewer than `limit` of its rivals beat it. The cheaper one wins, and a tie goes to dictionary order over all of their bits. src/plain.stet says this in a few lines, and the decoder is proved to match it.
-- **The window.** It holds exactly the newest levels, each with its position and figure. If a receiver with the same size and limit, and no window, would deliver a message from just those, this one delivers that message, whatever came before. If that receiver would deliver one from all that was heard, this one delivers too, and it's the same message unless the window has its own (src/proofs/window.stet).
-- **The answer.** What's delivered is a guess that was kept to the end, and whose checksum passes. Once `size + 4` levels have been heard, and not before, `decode` delivers whenever there's such a guess, and picks the cheapest, with the same rule for ties. That goes first for the levels in the window, if it holds that many, and then for all that were heard. If neither has such a guess, it asks for at least one more level, starting after the furthest that has arrived.
-- **Delivery.** Once that many have been heard, your message is delivered in either of two cases (src/proofs/delivery.stet). Only a message that the levels in a window deliver by themselves can come in its place.
+- **The window.** It holds exactly the newest levels, each with its position and figure. If a receiver with the same size and limit, and no window, would deliver a message from just those, this one delivers that message, whatever came before. If not, this one delivers whatever that receiver would from all that was heard. So a window never holds a message back (src/proofs/window.stet).
+- **The answer.** No message is delivered with a failing checksum. `decode` tries the levels in the window, and then all that were heard. A try needs at least `size + 4` levels. Of the guesses that it keeps to the end, it delivers the cheapest whose checksum passes, with the same rule for ties. If neither try delivers, `decode` asks for at least one more level, starting after the furthest that has arrived.
+- **Delivery.** Once `size + 4` levels have been heard, your message is delivered in either of two cases, unless the levels in a window deliver a different one first (src/proofs/delivery.stet).
   - There's no noise, and for each four bits of the frame, each of the 15 other values would have changed some level that was heard from that step. It doesn't matter what else was lost, late or repeated.
-  - There's any noise, but each start of the frame costs less than every other guess of that length.
+  - There's noise, but at every step the right guess costs less than any other of that length.
 - **No crashes.** `receive` and `decode` always return and never panic, whatever the levels, positions and figures, as long as memory lasts.
 - **Passes.** A whole pass visits every step exactly once. Only the last one before positions wrap at 2^64 may be cut short.
 - **Sending more.** A sender's level depends only on its position, so sending more never changes what was sent. Every position has a level from -128 to 127, and working it out can't panic or allocate.
 
 The proofs stop here:
-- They don't say that either case of delivery ever comes about. That depends on the hashes and the noise, and is only tested.
-- A wrong guess can still pass the checksum by chance, about `limit` times in 2^32 attempts, which is once in 17 million at the default limit. A noisy message takes tens of attempts, so at 50 each, about one message in 340,000 is wrong. A window can double that. The checksum is checked on every delivery.
+- They don't say that either case of delivery ever comes about, or that the levels in a window are ever enough. That depends on the hashes and the noise, and is only tested.
+- A message whose checksum passes may not be yours. A late burst of an earlier message can deliver that one, and in a window it can win over any number of your own levels.
+- A wrong guess can also pass the checksum by chance, about `limit` times in 2^32 attempts, which is once in 17 million at the default limit. A noisy message takes tens of attempts, so at 50 each, about one message in 340,000 is wrong. A window can double that.
 - A receiver keeps each level in 8 bytes or more, so one that never gives up can run out of memory. `Receiver(size)` can also panic or run out of memory if the size is absurd, so check it first.
 - The claims use the code's own hashes and order of steps, so they'd still hold if those changed at both ends.
 - They take Stet's standard library, including its CRC-32C, to do what it claims.
