@@ -6,8 +6,8 @@ pub module
 part src/proofs/delivery, src/proofs/figures, src/proofs/window
 
 import ./src/arrivals {
-  Arrival, arrivals_of, ceiling_of, differs, filed_once, follows_furthest, part_of_ceiling,
-  samples_of,
+  Arrival, arrivals_of, ceiling_of, differs, filed_once, follows_furthest, non_sparks,
+  part_of_ceiling, samples_of,
 }
 import ./src/beam { Beam, Sample }
 import ./src/chain
@@ -224,6 +224,9 @@ pub fn Receiver.decode(self) -> Outcome {
     }
   }
 
+  // No message is made up from sparks, which say nothing about what was sent.
+  claim if result is :delivered(message) { non_sparks(@arrivals) >= message.size + 4 }
+
   // Whatever it does to get there, it only ever has one beam at a time, with the caller's limit. A
   // beam ends with the search that made it, and a search is only counted once it has ended.
   claim before Beam.new(limit) { limit == @limit }
@@ -298,12 +301,13 @@ spec fn Receiver.window_has(self, message: [u8]) -> Bool {
   @attempt_on(@in_window()).can_deliver(message)
 }
 
-// All that an attempt at decoding goes by. `heard` has the samples of each step.
+// All that an attempt at decoding goes by. `levels` leaves out sparks, and `heard` has the samples
+// of each step.
 spec data Attempt { levels: Int, heard: List<List<Sample>>, limit: Int }
 
 spec fn Receiver.attempt_on(self, levels: [Arrival]) -> Attempt {
   heard = range_list(0, @heard.size).map(step => samples_of(step, levels, @schedule))
-  Attempt { levels: levels.size, heard, limit: @limit }
+  Attempt { levels: non_sparks(levels), heard, limit: @limit }
 }
 
 // Whether there are enough levels to try, and this message, with its checksum, is among the guesses

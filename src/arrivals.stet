@@ -39,6 +39,15 @@ spec fn is_furthest(position: Position, arrivals: [Arrival]) -> Bool {
   every arrival in arrivals { position -% arrival.position < 1 << 63 }
 }
 
+// How many of these levels aren't sparks. A spark has a figure, and is at least six figures outside
+// the sender's range.
+pub spec fn non_sparks(arrivals: [Arrival]) -> Int {
+  arrivals.count(arrival => {
+    arrival.noise == trust.unknown
+      or -128 - 6 * arrival.noise < arrival.level < 127 + 6 * arrival.noise
+  })
+}
+
 // The most that these levels could make a guess cost.
 pub spec fn ceiling_of(arrivals: [Arrival]) -> Int {
   opaque

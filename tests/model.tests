@@ -42,18 +42,26 @@ fn plain_step(position: Int, steps: Int) -> Int {
 
 data Heard { position: Int, level: Level, figure: NoiseFigure? }
 
+fn as_counted(figure: NoiseFigure) -> Int {
+  if figure == 0 { 1 } else if figure > 4096 { 4096 } else { Int(figure) }
+}
+
 fn plain_cost(heard: Heard, sent: Int) -> Int {
   gap = (heard.level - sent).abs()
-  figure = heard.figure else return gap.pow(2)
-  n = if figure == 0 { 1 } else if figure > 4096 { 4096 } else { Int(figure) }
+  n = as_counted(heard.figure else return gap.pow(2))
   2.pow(24) / n.pow(2) * min(gap, 6 * n).pow(2)
+}
+
+fn is_spark(heard: Heard) -> Bool {
+  outside = max(Int(heard.level) - 127, -128 - Int(heard.level))
+  heard.figure is some(figure) and outside >= 6 * as_counted(figure)
 }
 
 data PlainGuess { cost: Int, chunks: List<u8> }
 
 // Returns the message of each final guess whose checksum passes, best first.
 fn plain_decode(size: Size, limit: Size, heard: [Heard]) -> List<List<u8>> {
-  if heard.size < size + 4 { return [] }
+  if heard.count(sample => not is_spark(sample)) < size + 4 { return [] }
   steps = 2 * (size + 4)
   var guesses: List<PlainGuess> = [PlainGuess { cost: 0, chunks: [] }]
   for step in 0..steps {
@@ -200,6 +208,24 @@ test "they agree on any window, when a second sender takes over among sparks" (
     var levels = link.carry(Sender(messages[burst / 3]).levels(u64(from), rng.between(1, 24)))
     if rng.chance(0.2) { levels[0] = Level(rng.between(-32_768, 32_767)) }
     pair.receive(from, levels, figures[rng.below(figures.size)])
+    _ = pair.decode()
+  }
+}
+
+// An empty message wins every tie, so it's delivered almost as soon as a try is allowed.
+test "they agree on an empty message, among levels on both sides of a spark's edge" (
+  limit: SmallLimit,
+  window: SmallWindow?,
+  seed: u16,
+) {
+  figures: List<NoiseFigure?> = [none, 0, 1, 13, 416, 4096, 4097, 65_535]
+  var rng = random.stream(seed, 1)
+  var pair = Pair(0, limit, figures[rng.below(figures.size)], window)
+  for position in 0..12 {
+    figure = figures[rng.below(figures.size)]
+    outside = 6 * as_counted(figure else pair.usual_figure else 13) + rng.between(-1, 1)
+    levels = [Level(127 + outside), Level(-128 - outside), Sender("").level(u64(position))]
+    pair.receive(position, [levels[rng.below(3)]], figure)
     _ = pair.decode()
   }
 }

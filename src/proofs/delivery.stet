@@ -10,7 +10,7 @@ part of spinal
 pub proof fn nearest_is_delivered(receiver: Receiver, message: List<u8>) {
   spec chunks = frame.chunks_for(message)
 
-  require message.size == receiver.message_size(), receiver.levels_heard >= message.size + 4
+  require message.size == receiver.message_size(), non_sparks(receiver.arrivals) >= message.size + 4
   require every steps in 0..=chunks.size { is_nearest(chunks[..steps], receiver.heard) }
 
   claim receiver.decode() is :delivered(bytes) and (bytes == message or receiver.window_has(bytes))
