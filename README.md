@@ -51,6 +51,8 @@ Your link has five jobs:
 - Scale what's heard back to the sender's range, as a gain control does. Scale its noise figure with it.
 - Give every burst a noise figure, its own or the usual one, and then sparks can be passed in as they're heard. If you give no figures, leave out samples that a spark has swamped, or use a window. Distances are squared, so one such sample that's far louder than the usual noise can take hundreds of passes to outweigh.
 
+**An empty message is less safe than any other,** so an acknowledgment should carry at least a byte. Its frame is all zeros, checksum included, so it wins every tie, and static can deliver it when nobody is sending.
+
 The demo sends a job to a plumber through simulated noise. It takes 111 levels in the street, and 3,297 in the basement. On a walk up to the street, with the first 100 levels heard in the basement, it takes 746 without noise figures and 203 with them.
 
     stet build demo/main.stet -o tmp/demo && tmp/demo
@@ -99,6 +101,8 @@ fn main() {
 That prints `Bring 22 mm fittings, in 162 levels`. If the noise changes within a burst, pass it in as several. If it's steady, `Receiver(size, usual_figure: 13)` is all that you need.
 
 With a figure n, a level adds `floor(2^24 / n^2) * min(gap, 6 * n)^2` to a guess's cost, where the gap is its distance from the level that the guess would have sent. So a noisy level counts for less, but still counts, and a spark's harm is bounded. A figure of 0 counts as 1, and any over 4,096 as 4,096. A level with no figure, its own or the usual one, adds `gap^2`.
+
+A level counts as a *spark* if it has a figure, and is at least six figures outside the sender's range. With a figure of 13, that's from 205 up and from -206 down. Sparks say nothing about the message, so they don't count toward the `size + 4` levels that a try needs. They still count as heard, and take places in a window.
 
 These are the mean levels for 100 random 32-byte messages, with the default limit and nothing lost. The last column is what checks/figures.stet holds them to.
 
@@ -228,8 +232,8 @@ These follow a level from `receive` to the message that `decode` delivers, for e
 - **Sparks.** No level that has a figure adds more than `36 * 2^24` to a guess's cost. One that's at least six figures outside the sender's range adds the same to every guess of the same length (src/proofs/figures.stet).
 - **Keeping the cheapest.** At each step, a guess is kept exactly when fewer than `limit` of its rivals beat it. The cheaper one wins, and a tie goes to dictionary order over all of their bits. src/plain.stet says this in a few lines, and the decoder is proved to match it.
 - **The window.** It holds exactly the newest levels, each with its position and figure. If a receiver with the same size and limit, and no window, would deliver a message from just those, this one delivers that message, whatever came before. If not, this one delivers whatever that receiver would from all that was heard. So a window never holds a message back (src/proofs/window.stet).
-- **The answer.** No message is delivered with a failing checksum. `decode` tries the levels in the window, and then all that were heard. A try needs at least `size + 4` levels. Of the guesses that it keeps to the end, it delivers the cheapest whose checksum passes, with the same rule for ties. If neither try delivers, `decode` asks for at least one more level, starting after the furthest that has arrived.
-- **Delivery.** Once `size + 4` levels have been heard, your message is delivered in either of two cases, unless the levels in a window deliver a different one first (src/proofs/delivery.stet).
+- **The answer.** No message is delivered with a failing checksum. `decode` tries the levels in the window, and then all that were heard. A try needs at least `size + 4` levels that aren't sparks. Of the guesses that it keeps to the end, it delivers the cheapest whose checksum passes, with the same rule for ties. If neither try delivers, `decode` asks for at least one more level, starting after the furthest that has arrived.
+- **Delivery.** Once `size + 4` levels that aren't sparks have been heard, your message is delivered in either of two cases, unless the levels in a window deliver a different one first (src/proofs/delivery.stet).
   - There's no noise, and for each four bits of the frame, each of the 15 other values would have changed some level that was heard from that step. It doesn't matter what else was lost, late or repeated.
   - There's noise, but at every step the right guess costs less than any other of that length.
 - **No crashes.** `receive` and `decode` always return and never panic, whatever the levels, positions and figures, as long as memory lasts.
@@ -240,6 +244,7 @@ The proofs stop here:
 - They don't say that either case of delivery ever comes about, or that the levels in a window are ever enough. That depends on the hashes and the noise, and is only tested.
 - A message whose checksum passes may not be yours. A late burst of an earlier message can deliver that one, and in a window it can win over any number of your own levels.
 - A wrong guess can also pass the checksum by chance, about `limit` times in 2^32 attempts, which is once in 17 million at the default limit. A noisy message takes tens of attempts, so at 50 each, about one message in 340,000 is wrong. A window can double that.
+- Those odds don't hold when levels say so little that most guesses tie. Ties go to the frames that are nearest to all zeros, and for an empty message, or a few other sizes at a high limit, one of those passes. Not counting sparks can't stop every such delivery.
 - A receiver keeps each level in 8 bytes or more, so one that never gives up can run out of memory. `Receiver(size)` can also panic or run out of memory if the size is absurd, so check it first.
 - The claims use the code's own hashes and order of steps, so they'd still hold if those changed at both ends.
 - They take Stet's standard library, including its CRC-32C, to do what it claims.
@@ -250,6 +255,7 @@ The proofs stop here:
 - That messages get through noise, interference and loss, whether random or regular, and take fewer levels when the signal is clearer. So is the reason that regular loss can't shut one out, which is that evenly spaced positions reach every step.
 - How many levels a request asks for, and that the first starts at 0.
 - That no size of message is unlucky, as above.
+- That 100 levels of static at -15 dB, with a usual figure of 13, deliver an empty message in at most 2 runs of 2,000 (checks/static.stet).
 - That figures save as many levels as the table says, and change no request.
 - That a window of 200 keeps within the bounds above, and that a window changes no request's size. The table's other rows, and a window's time and memory, were measured by hand.
 - That an attempt with figures takes at most twice as long as one without, on a sample of signals, figures and limits (checks/figure_time.stet).

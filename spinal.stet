@@ -89,11 +89,13 @@ pub type Receiver {
   // The position after the furthest level that has arrived.
   next: Position = 0,
   pub readonly levels_heard: Size = 0,
+  sparks_heard: Size = 0,
 } where heard.size == schedule.steps and heard.size % 2 == 0
   claim @schedule == Schedule(@heard.size)
   claim every step, samples in @heard { samples == samples_of(step, @arrivals, @schedule) }
   claim @newest.items() == @in_window()
   claim @levels_heard == @arrivals.size
+  claim @levels_heard - @sparks_heard == non_sparks(@arrivals)
   claim follows_furthest(@next, @arrivals)
   claim @cost_ceiling == beam.ceiling_of_steps(@heard) and @cost_ceiling == ceiling_of(@arrivals)
   claim @levels_heard * (1 << 14) <= @cost_ceiling
@@ -130,7 +132,9 @@ pub fn Receiver.new(
 //
 // The higher a burst's `figure`, the less its levels count, and a gap of over six figures counts
 // as six. A figure is taken on trust, so one that's far too small can stop a message. Levels that
-// have none, their own or the usual one, are trusted least, and count however loud they are.
+// have none, their own or the usual one, are trusted least, and count however loud they are. One
+// that's at least six figures outside the sender's range is a spark, and doesn't count toward the
+// levels that `decode` needs before it tries.
 //
 // If a cost could no longer fit in 62 bits, the receiver forgets what it has heard and starts
 // afresh. That takes over 4 billion levels, even if all are as loud as can be.
@@ -175,6 +179,7 @@ inline fn Receiver.hear(edit self, position: Position, level: Level, noise: Nois
   @cost_ceiling += beam.worst_cost(level, noise)
   if @levels_heard == 0 or not schedule.is_before(position, @next) { @next = position +% 1 }
   @levels_heard += 1
+  if trust.is_spark(level, noise) { @sparks_heard += 1 }
   if @window is some(size) {
     if @newest.size == size { @newest.pop_front() }
     @newest.push_back(Arrival { position, level, noise })
@@ -190,6 +195,7 @@ fn Receiver.forget(edit self) {
   @cost_ceiling = 0
   @newest.clear()
   @levels_heard = 0
+  @sparks_heard = 0
 }
 
 // Returns the message if a guess passes its checksum, and otherwise asks for more levels. Each
@@ -245,8 +251,10 @@ pub fn Receiver.decode(self) -> Outcome {
   :delivered(found[..found.size - frame.checksum_size])
 }
 
+// Sparks leave guesses tied, and the winner of a tie can happen to pass the checksum.
 fn Receiver.find_frame(self) -> List<u8>? {
-  if @levels_heard < @fewest_levels() { none } else { search.find_frame(@heard, @limit) }
+  if @levels_heard - @sparks_heard < @fewest_levels() { return none }
+  search.find_frame(@heard, @limit)
 }
 
 // Until a level has left the window, this would only repeat the search of all that has been heard.

@@ -142,6 +142,15 @@ test "a receiver that starts afresh keeps its usual figure" {
   expect receiver.decode() == delivery_of("boiler")
 }
 
+test "a receiver that starts afresh forgets its sparks" {
+  var receiver = Receiver(0, usual_figure: 13)
+  receiver.receive(0, List.filled(10, Level(32_767)))
+  receiver.cost_ceiling = (1 << 62) - 1
+  receiver.receive(10, Sender("").levels(10, 4))
+  expect receiver.levels_heard == 4
+  expect receiver.decode() == delivery_of("")
+}
+
 test "a receiver that starts afresh empties its window, and keeps the size of it" {
   var receiver = Receiver(3, window: 28)
   receiver.receive(0, Sender("gas").levels(0, 28))

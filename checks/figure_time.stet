@@ -23,6 +23,9 @@ const hearings = [
   Hearing { decibels: 25, count: 36, figure: 1 },
   Hearing { decibels: -15, count: 44, figure: 1 },
   Hearing { decibels: -60, count: 720, figure: 13 },
+  // Those two have too many sparks for a search to start, and these have just few enough.
+  Hearing { decibels: -15, count: 180, figure: 1 },
+  Hearing { decibels: -30, count: 720, figure: 13 },
 ]
 
 fn time_to_decode(receiver: Receiver, hearing: Hearing) -> Duration {

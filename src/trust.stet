@@ -18,6 +18,11 @@ pub fn noise_of(figure: Figure?) -> Noise {
   Noise(given.clamp(1, 4096))
 }
 
+// A spark is so far outside the sender's range that it adds the same to every guess's cost.
+pub fn is_spark(level: i16, noise: Noise) -> Bool {
+  noise != unknown and max(Int(level) - 127, -128 - Int(level)) >= 6 * Int(noise)
+}
+
 // What a level adds to a guess's cost, if it's this far from what the guess would have sent.
 pub spec fn cost(gap: Int, noise: Noise) -> Int {
   opaque
