@@ -8,12 +8,13 @@ import /demo/air { Air }
 
 const trials = 100
 const message_size = 32
+const first_burst = message_size + 4
 const spark = 30_000
 
 // The levels before position `end` that come through the same noise.
 data Stretch { end: Int = Int.max_value(), decibels: Int, figure: NoiseFigure? = none }
 
-type Signal = steady(Int) | bad_until(Int) | in_turns
+type Signal = steady(Int) | bad_until(Int) | in_turns | figure_at_first
 type Sparks = no_sparks | at_position_20 | one_in_20
 
 // The most levels that messages may take on average.
@@ -32,6 +33,7 @@ const bounds = [
   Bound { signal: :bad_until(100), most: 200 },
   Bound { signal: :bad_until(500), most: 625 },
   Bound { signal: :in_turns, most: 260 },
+  Bound { signal: :figure_at_first, most: 140 },
   Bound { signal: :steady(15), usual_figure: 13, sparks: :at_position_20, most: 140 },
   Bound { signal: :steady(15), usual_figure: 13, sparks: :one_in_20, most: 150 },
   Bound { signal: :steady(15), usual_figure: 7, most: 140 },
@@ -50,6 +52,10 @@ fn Signal.stretch_at(self, position: Int) -> Stretch {
     :bad_until(_) => Stretch { decibels: 25, figure: 4 }
     :in_turns if position % 40 < 20 => Stretch { end: end_of_turn, decibels: 20, figure: 7 }
     :in_turns => Stretch { end: end_of_turn, decibels: -10, figure: 234 }
+    :figure_at_first if position < first_burst => {
+      Stretch { end: first_burst, decibels: 15, figure: 13 }
+    }
+    :figure_at_first => Stretch { decibels: 15 }
   }
 }
 
