@@ -6,8 +6,8 @@ pub module
 part src/proofs/delivery, src/proofs/figures, src/proofs/window
 
 import ./src/arrivals {
-  Arrival, arrivals_of, ceiling_of, differs, filed_once, follows_furthest, non_sparks,
-  part_of_ceiling, samples_of,
+  Arrival, arrivals_of, ceiling_of, differs, filed_once, follows_furthest, is_mix, non_sparks,
+  part_of_ceiling, samples_of, without_figures,
 }
 import ./src/beam { Beam, Sample }
 import ./src/chain

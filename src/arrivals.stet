@@ -48,6 +48,17 @@ pub spec fn non_sparks(arrivals: [Arrival]) -> Int {
   })
 }
 
+// Whether some of these levels have a figure, and some have none.
+pub spec fn is_mix(arrivals: [Arrival]) -> Bool {
+  (any arrival in arrivals { arrival.noise != trust.unknown })
+    and any arrival in arrivals { arrival.noise == trust.unknown }
+}
+
+// The same levels at the same positions, as though none had a figure.
+pub spec fn without_figures(arrivals: [Arrival]) -> List<Arrival> {
+  arrivals.map(arrival => Arrival { ..arrival, noise: trust.unknown })
+}
+
 // The most that these levels could make a guess cost.
 pub spec fn ceiling_of(arrivals: [Arrival]) -> Int {
   opaque

@@ -82,6 +82,14 @@ fn plain_decode(size: Size, limit: Size, heard: [Heard]) -> List<List<u8>> {
   })
 }
 
+// Levels that deliver nothing get a second try without figures, if only some of them have one.
+fn plain_tries(size: Size, limit: Size, heard: [Heard]) -> List<List<u8>> {
+  passing = plain_decode(size, limit, heard)
+  is_mix = 0 < heard.count(sample => sample.figure is none) < heard.size
+  if not passing.is_empty() or not is_mix { return passing }
+  plain_decode(size, limit, heard.map(sample => Heard { ..sample, figure: none }))
+}
+
 // A receiver and the plain one, which hear the same bursts.
 type Pair {
   size: Size,
@@ -110,8 +118,8 @@ fn Pair.receive(edit self, from: Int, levels: [Level], figure: NoiseFigure? = no
 
 // Returns the messages that the plain one holds, and expects the receiver to deliver the best.
 fn Pair.decode(self) -> List<List<u8>> {
-  var passing = plain_decode(@size, @limit, @heard.last_items(@window else 0))
-  if passing.is_empty() { passing = plain_decode(@size, @limit, @heard) }
+  var passing = plain_tries(@size, @limit, @heard.last_items(@window else 0))
+  if passing.is_empty() { passing = plain_tries(@size, @limit, @heard) }
   match passing.first() {
     some(best) => expect @receiver.decode() == :delivered(best)
     none => expect @receiver.decode() is :needs_more(_)
@@ -208,6 +216,27 @@ test "they agree on any window, when a second sender takes over among sparks" (
     var levels = link.carry(Sender(messages[burst / 3]).levels(u64(from), rng.between(1, 24)))
     if rng.chance(0.2) { levels[0] = Level(rng.between(-32_768, 32_767)) }
     pair.receive(from, levels, figures[rng.below(figures.size)])
+    _ = pair.decode()
+  }
+}
+
+// A few levels have figures and many have none, so any of the four tries can be the first to
+// deliver, and a later one would often deliver another message.
+test "they agree on the order of tries, when four senders give figures for only some bursts" (
+  limit: SmallLimit,
+  window: SmallWindow?,
+  seed: u16,
+) {
+  var rng = random.stream(seed, 1), pair = Pair(1, limit, window: window)
+  for _ in 0..8 {
+    sender = Sender([u8(rng.below(4))])
+    from = rng.below(100)
+    if rng.chance(0.5) {
+      pair.receive(from, sender.levels(u64(from), rng.between(1, 12)), figure: 13)
+    } else {
+      pair.receive(from, sender.levels(u64(from), rng.between(1, 40)))
+    }
+
     _ = pair.decode()
   }
 }

@@ -49,6 +49,16 @@ internal proof fn a_spark_is_harmless(
   cost_is_sum_of_arrivals(after, rival)
 }
 
+// Giving figures for only some levels never costs a message. That goes for the levels in a window,
+// and for all that were heard.
+internal proof fn a_mix_holds_nothing_back(receiver: Receiver, bare: Receiver, levels: [Arrival]) {
+  require levels == receiver.in_window() or levels == receiver.arrivals
+  require is_mix(levels)
+  require is_like_but_for_window(bare, receiver), bare.arrivals == without_figures(levels)
+
+  claim if bare.decode() is :delivered(_) { receiver.decode() is :delivered(_) }
+}
+
 // A level adds nothing to a guess that hasn't yet reached its step.
 spec fn added_by(arrival: Arrival, guess: [Chunk], order: Schedule) -> Int {
   slot = order.slot(arrival.position)
