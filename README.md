@@ -113,6 +113,7 @@ These are the mean levels for 100 random 32-byte messages, with the default limi
 | Turns of 20 levels at 20 dB and -10 dB | 7 and 234 | 234 | 260 |
 | 15 dB, with one spark of 30,000 | 13 | 131 | 140 |
 | 15 dB, with a spark in one level of 20 | 13 | 138 | 150 |
+| 15 dB | 13 for the first burst, then none | 129 | 140 |
 | 15 dB | 7, 13 or 26 | 129 to 132 | 140 |
 | 25 dB | 2, 4 or 8 | 78 to 84 | 88 |
 
@@ -120,6 +121,10 @@ Figures have limits:
 - The receiver takes a figure on trust, and doesn't check it against what it hears.
 - A rough one will do, as the table shows, though a long message feels it more. At 25 dB, 1,500 bytes take a fifth more levels with a figure of 2 than with 4. One that's far too small slows a message, or can stop it, since the right guess's gaps are then clipped like any other's. If in doubt, go higher.
 - A link that gives any figures should cover every burst, if only by a usual figure. Beside levels that have figures, one with none is trusted least, however clear it was, and a spark in it isn't clipped.
+
+**If only some levels have a figure,** and they deliver nothing, they get a second try as though none had one. So you get a message whenever the same levels would give you one with no figures. No level counts as a spark in that try, and none is clipped. Where every level has a figure, or none has, there's no second try. It has costs:
+- An attempt on such a mix may take three times as long as one without figures, and takes 8 more bytes for each level during `decode`.
+- It gives a wrong guess a further chance to pass the checksum, which can double the odds of a wrong message.
 
 ## Leaving a bad start behind
 
@@ -158,7 +163,7 @@ fn main() {
 That prints `Bring 22 mm fittings, in 143 levels`.
 
 - The newest levels are the last that you passed in, whatever their positions. Within a burst, later ones are newer, and one that arrives twice takes two places. Each keeps its position and its figure.
-- `decode` tries the window first. If that delivers nothing, it tries all that has been heard, so no window makes a message take more levels than it would without one.
+- `decode` tries the window first, and gives it a second try if only some of its levels have figures. If that delivers nothing, it tries all that has been heard, so no window makes a message take more levels than it would without one.
 - `levels_heard` and the requests go by everything that has arrived.
 
 **To choose a window,** take the levels that a message needs in the weakest signal that you expect once the air has cleared, and add half. A 32-byte message needs about 80 at 25 dB, 130 at 15 dB and 320 at 5 dB, so 200 suits 15 dB. For other sizes, those grow roughly in proportion to `size + 4`. A window that's too small is never enough, and doesn't help. One that's too large takes longer to be rid of the bad levels. If in doubt, go larger.
@@ -176,7 +181,7 @@ These are the mean levels for 100 random 32-byte messages at 15 dB, with the def
 
 A window has costs and limits:
 - It saves no memory, since older levels are still kept. Each level in it takes 16 bytes or more besides, and 8 or more during `decode`. Room that isn't filled takes none.
-- Once a level has left it, an attempt may search twice, which gives a wrong guess two chances to pass the checksum. At the default limit, that takes up to about twice as long. At a limit of 1, a very large window can take five or six times as long, since its levels are filed again for each attempt.
+- Once a level has left it, an attempt may search twice as often, which gives a wrong guess twice the chances to pass the checksum. At the default limit, that takes up to about twice as long. At a limit of 1, a very large window can take five or six times as long, since its levels are filed again for each attempt.
 - It doesn't keep messages apart. When the window isn't enough, an earlier message's levels can still deliver that.
 
 ## Listening in time slots
@@ -208,7 +213,7 @@ These are means for 32-byte messages with 256 guesses and no noise figures, in G
 
     stet build bench/main.stet -o tmp/bench && tmp/bench
 
-With noise figures, an attempt takes about as long in a clear signal, and up to about 1.5 times as long in a very weak one.
+With noise figures, an attempt takes about as long in a clear signal, and up to about 1.5 times as long in a very weak one. If only some levels have a figure, it may take three times as long. All times here are for native builds.
 
 No size of message is unlucky, so there's no need to pad one. From 0 to 1,500 bytes, with the default limit, nothing lost and each request answered as asked, random messages take on average at most:
 - `1.65 * (size + 4)` levels with no noise
@@ -227,12 +232,13 @@ A frame is the message and its CRC-32C (src/frame.stet). Each half byte gives a 
 These follow a level from `receive` to the message that `decode` delivers, for every size and limit, with noise figures or without, and with any window or none.
 
 - **Filing.** Each level that's received is filed under its own step and pass, once for each time that it arrives. It keeps its burst's figure, or else has the usual one. None is forgotten in the first 4 billion, whatever their figures. After that, levels are only forgotten if a cost could overflow, and the receiver keeps its usual figure and the size of its window. That it then starts afresh, with an empty window, is only tested.
-- **The limit.** `decode` searches at most once, or twice with a window, one search after the other. No step of a search keeps more guesses than your limit. The scratch prices of each guess's 16 branches don't count as guesses.
-- **Costs.** A guess costs exactly the sum of what each level from its steps adds, by the formula under Noise figures. With no figures, that's the squared distance from its levels to what was heard. The order in which levels arrive changes no cost, except by deciding which are in a window, or are forgotten.
-- **Sparks.** No level that has a figure adds more than `36 * 2^24` to a guess's cost. One that's at least six figures outside the sender's range adds the same to every guess of the same length (src/proofs/figures.stet).
+- **The limit.** `decode` searches at most once, or twice with a window, and at most twice as often if only some levels have figures. It makes one search after the other. No step of a search keeps more guesses than your limit. The scratch prices of each guess's 16 branches don't count as guesses.
+- **Costs.** A guess costs exactly the sum of what each level from its steps adds, by the formula under Noise figures. With no figures, or in a second try, that's the squared distance from its levels to what was heard. The order in which levels arrive changes no cost, except by deciding which are in a window, or are forgotten.
+- **Sparks.** No level that has a figure adds more than `36 * 2^24` to a guess's cost. One that's at least six figures outside the sender's range adds the same to every guess of the same length (src/proofs/figures.stet). In a second try no level has a figure, so this doesn't cover one.
 - **Keeping the cheapest.** At each step, a guess is kept exactly when fewer than `limit` of its rivals beat it. The cheaper one wins, and a tie goes to dictionary order over all of their bits. src/plain.stet says this in a few lines, and the decoder is proved to match it.
 - **The window.** It holds exactly the newest levels, each with its position and figure. If a receiver with the same size and limit, and no window, would deliver a message from just those, this one delivers that message, whatever came before. If not, this one delivers whatever that receiver would from all that was heard. So a window never holds a message back (src/proofs/window.stet).
-- **The answer.** No message is delivered with a failing checksum. `decode` tries the levels in the window, and then all that were heard. A try needs at least `size + 4` levels that aren't sparks. Of the guesses that it keeps to the end, it delivers the cheapest whose checksum passes, with the same rule for ties. If neither try delivers, `decode` asks for at least one more level, starting after the furthest that has arrived.
+- **The answer.** No message is delivered with a failing checksum. `decode` tries the levels in the window, and then all that were heard. Each gets a second try without figures, straight after its first, only if some of its levels have a figure and some have none. A try needs at least `size + 4` levels that aren't sparks, and in a second try all count. Of the guesses that it keeps to the end, it delivers the cheapest whose checksum passes, with the same rule for ties. If no try delivers, `decode` asks for at least one more level, starting after the furthest that has arrived.
+- **A figure on only some levels.** If some of the levels in the window have a figure and some have none, a message is delivered whenever just those levels would deliver one with no figures and no window. The same goes for all that were heard. It may be a different message, if an earlier try has one (src/proofs/figures.stet).
 - **Delivery.** Once `size + 4` levels that aren't sparks have been heard, your message is delivered in either of two cases, unless the levels in a window deliver a different one first (src/proofs/delivery.stet).
   - There's no noise, and for each four bits of the frame, each of the 15 other values would have changed some level that was heard from that step. It doesn't matter what else was lost, late or repeated.
   - There's noise, but at every step the right guess costs less than any other of that length.
@@ -243,7 +249,7 @@ These follow a level from `receive` to the message that `decode` delivers, for e
 The proofs stop here:
 - They don't say that either case of delivery ever comes about, or that the levels in a window are ever enough. That depends on the hashes and the noise, and is only tested.
 - A message whose checksum passes may not be yours. A late burst of an earlier message can deliver that one, and in a window it can win over any number of your own levels.
-- A wrong guess can also pass the checksum by chance, about `limit` times in 2^32 attempts, which is once in 17 million at the default limit. A noisy message takes tens of attempts, so at 50 each, about one message in 340,000 is wrong. A window can double that.
+- A wrong guess can also pass the checksum by chance, about `limit` times in 2^32 attempts, which is once in 17 million at the default limit. A noisy message takes tens of attempts, so at 50 each, about one message in 340,000 is wrong. A window can double that, and so can a figure on only some levels, so both together can make it four times as likely.
 - Those odds don't hold when levels say so little that most guesses tie. Ties go to the frames that are nearest to all zeros, and for an empty message, or a few other sizes at a high limit, one of those passes. Not counting sparks can't stop every such delivery.
 - A receiver keeps each level in 8 bytes or more, so one that never gives up can run out of memory. `Receiver(size)` can also panic or run out of memory if the size is absurd, so check it first.
 - The claims use the code's own hashes and order of steps, so they'd still hold if those changed at both ends.
@@ -258,7 +264,7 @@ The proofs stop here:
 - That 100 levels of static at -15 dB, with a usual figure of 13, deliver an empty message in at most 2 runs of 2,000 (checks/static.stet).
 - That figures save as many levels as the table says, and change no request.
 - That a window of 200 keeps within the bounds above, and that a window changes no request's size. The table's other rows, and a window's time and memory, were measured by hand.
-- That an attempt with figures takes at most twice as long as one without, on a sample of signals, figures and limits (checks/figure_time.stet).
+- That an attempt with figures takes at most twice as long as one without, or three times if only some levels have one, on a sample of signals, figures and limits (checks/figure_time.stet).
 - That with nothing lost, 32-byte messages average at least 3.23 bits a level at 25 dB, 1.85 at 15 dB and 0.75 at 5 dB (checks/rate.stet).
 - That with nothing lost, messages of 3, 20 and 45 bytes together take at most 5% more levels or decoding work than if every pass went in the same order, at each of those ratios (checks/fixed_order.stet). The work is counted, and isn't timed.
 - That an attempt at 32 KiB takes at most twice as long for each byte as one at 512 bytes (checks/long_message.stet).

@@ -6,8 +6,9 @@ pub module
 part src/proofs/delivery, src/proofs/figures, src/proofs/window
 
 import ./src/arrivals {
-  Arrival, arrivals_of, ceiling_of, differs, filed_once, follows_furthest, is_mix, non_sparks,
-  part_of_ceiling, samples_of, without_figures,
+  Arrival, arrivals_of, ceiling_of, costs_fit, differs, figures_in, filed, filed_ceiling,
+  filed_once, filed_without_figures, follows_furthest, is_mix, non_sparks, one_more, part_fits,
+  samples_of, without_figures,
 }
 import ./src/beam { Beam, Sample }
 import ./src/chain
@@ -84,11 +85,15 @@ pub type Receiver {
   heard: List<List<Sample>>,
   // The most that those samples could make a guess cost.
   cost_ceiling: Cost = 0,
+  // How much higher that would be if none had a figure, as in a second try. It may be negative.
+  bare_excess: i128 = 0,
   // The levels in the window, oldest first. They're in `heard` too.
   newest: Deque<Arrival> = Deque(),
   // The position after the furthest level that has arrived.
   next: Position = 0,
   pub readonly levels_heard: Size = 0,
+  // How many of those have a figure, and how many are sparks.
+  figures_heard: Size = 0,
   sparks_heard: Size = 0,
 } where heard.size == schedule.steps and heard.size % 2 == 0
   claim @schedule == Schedule(@heard.size)
@@ -98,6 +103,9 @@ pub type Receiver {
   claim @levels_heard - @sparks_heard == non_sparks(@arrivals)
   claim follows_furthest(@next, @arrivals)
   claim @cost_ceiling == beam.ceiling_of_steps(@heard) and @cost_ceiling == ceiling_of(@arrivals)
+  claim @figures_heard == figures_in(@arrivals)
+  claim @cost_ceiling + @bare_excess == ceiling_of(without_figures(@arrivals))
+  claim @bare_excess.abs() <= @levels_heard * (1 << 31) and costs_fit(@arrivals)
   claim @levels_heard * (1 << 14) <= @cost_ceiling
 
 // Makes a receiver for a message of this many bytes. Decoding takes about `8 * limit + 200` bytes
@@ -141,7 +149,7 @@ pub fn Receiver.new(
 pub fn Receiver.receive(edit self, from: Position, levels: [Level], figure: NoiseFigure? = none) {
   spec burst = arrivals_of(from, levels, figure else old @usual_figure)
   spec all = old @arrivals + burst
-  claim if all.size <= 4_000_000_000 or ceiling_of(all) < 1 << 62 { @arrivals == all }
+  claim if all.size <= 4_000_000_000 or costs_fit(all) { @arrivals == all }
   claim @arrivals.size <= all.size and @arrivals == all[all.size - @arrivals.size..]
   claim @message_size() == (old self).message_size() and @limit == old @limit
   claim @usual_figure == old @usual_figure and @window == old @window
@@ -152,21 +160,37 @@ pub fn Receiver.receive(edit self, from: Position, levels: [Level], figure: Nois
   for offset, level in levels {
     spec so_far = old @arrivals + burst[..offset]
 
-    invariant if ceiling_of(so_far) < 1 << 62 { @arrivals == so_far }
+    invariant if costs_fit(so_far) { @arrivals == so_far }
 
     // Even after starting afresh, what's kept is the newest, which the window relies on.
     invariant @arrivals.size <= so_far.size and @arrivals == so_far[so_far.size - @arrivals.size..]
 
     spec next = Arrival { position: from +% u64(offset), level, noise }
     prove old @arrivals + burst[..offset + 1] == so_far + [next]
-    prove ceiling_of(so_far + [next]) == ceiling_of(so_far) + beam.worst_cost(level, noise)
-    if Cost.of(@cost_ceiling + beam.worst_cost(level, noise)) is none { @forget() }
+    proof part_fits(so_far + [next], 0, so_far.size)
+    prove (so_far + [next])[0..][..so_far.size] == so_far
+    proof one_more(@arrivals, next)
+    if not @has_room_for(level, noise) { @forget() }
+    prove costs_fit(@arrivals + [next])
     @hear(from +% u64(offset), level, noise)
   }
 }
 
+// Whether every cost would still fit with one more level, in a second try too if there'd be one.
+inline fn Receiver.has_room_for(self, level: Level, noise: Noise) -> Bool {
+  would_mix = if noise == trust.unknown {
+    @figures_heard > 0
+  } else {
+    @figures_heard < @levels_heard
+  }
+
+  @cost_ceiling + beam.worst_cost(level, noise) < 1 << 62
+    and (not would_mix
+      or @bare_excess + @cost_ceiling + beam.worst_cost(level, trust.unknown) < 1 << 62)
+}
+
 inline fn Receiver.hear(edit self, position: Position, level: Level, noise: Noise) {
-  proved require @cost_ceiling + beam.worst_cost(level, noise) < 1 << 62
+  proved require costs_fit(@arrivals + [Arrival { position, level, noise }])
   claim @arrivals == old @arrivals + [Arrival { position, level, noise }]
   claim @heard.size == old @heard.size and @limit == old @limit
   claim @usual_figure == old @usual_figure and @window == old @window
@@ -174,12 +198,18 @@ inline fn Receiver.hear(edit self, position: Position, level: Level, noise: Nois
 
   slot = @schedule.slot(position)
   @heard[slot.step].push(Sample { key: chain.pass_key(slot.pass), level, noise })
+  proof one_more(@arrivals, Arrival { position, level, noise })
   proof filed_once(@arrivals, Arrival { position, level, noise }, @schedule)
   @arrivals = proof_only(@arrivals + [Arrival { position, level, noise }])
   @cost_ceiling += beam.worst_cost(level, noise)
   if @levels_heard == 0 or not schedule.is_before(position, @next) { @next = position +% 1 }
   @levels_heard += 1
-  if trust.is_spark(level, noise) { @sparks_heard += 1 }
+  if noise != trust.unknown {
+    @figures_heard += 1
+    if trust.is_spark(level, noise) { @sparks_heard += 1 }
+    @bare_excess += beam.worst_cost(level, trust.unknown) - beam.worst_cost(level, noise)
+  }
+
   if @window is some(size) {
     if @newest.size == size { @newest.pop_front() }
     @newest.push_back(Arrival { position, level, noise })
@@ -193,14 +223,17 @@ fn Receiver.forget(edit self) {
   @heard = List.filled(@heard.size, List<Sample>())
   @arrivals = proof_only([])
   @cost_ceiling = 0
+  @bare_excess = 0
   @newest.clear()
   @levels_heard = 0
+  @figures_heard = 0
   @sparks_heard = 0
 }
 
 // Returns the message if a guess passes its checksum, and otherwise asks for more levels. Each
 // call starts afresh. It tries the levels in the window, if there is one, and then all that has
-// been heard, so that a window that's too small for the signal can't stop a message.
+// been heard, so that a window that's too small for the signal can't stop a message. If only some
+// of either have a figure, and they deliver nothing, they're tried again as though none had one.
 pub fn Receiver.decode(self) -> Outcome {
   claim if result is :delivered(message) {
     (@find_frame_in_window() else @find_frame()) is some(found)
@@ -230,31 +263,62 @@ pub fn Receiver.decode(self) -> Outcome {
     }
   }
 
-  // No message is made up from sparks, which say nothing about what was sent.
-  claim if result is :delivered(message) { non_sparks(@arrivals) >= message.size + 4 }
+  // No message is made up from sparks, which say nothing about what was sent. Only a mix gets a
+  // second try, where no level is a spark.
+  claim if result is :delivered(message) {
+    non_sparks(@arrivals) >= message.size + 4
+      or (is_mix(@arrivals) and @levels_heard >= message.size + 4)
+  }
 
   // Whatever it does to get there, it only ever has one beam at a time, with the caller's limit. A
   // beam ends with the search that made it, and a search is only counted once it has ended.
   claim before Beam.new(limit) { limit == @limit }
   claim before Beam.new(_) { Beam.new.calls.size <= search.find_frame.calls.size }
-  claim Beam.new.calls.size <= if @window is none { 1 } else { 2 }
+  spec tries = if is_mix(@arrivals) { 2 } else { 1 }
+  claim Beam.new.calls.size <= if @window is none { tries } else { 2 * tries }
 
   claim if result is :needs_more(request) { request.count >= 1 }
   claim if result is :needs_more(request) { follows_furthest(request.from, @arrivals) }
   claim never panics
   claim terminates
 
-  prove whole.heard == @heard
   prove if @window is some(size) and @levels_heard <= size { @in_window() == @arrivals }
   found = @find_frame_in_window() else @find_frame() else return :needs_more(@request())
   proof frame.has_one_frame(found[..found.size - 4], found)
   :delivered(found[..found.size - frame.checksum_size])
 }
 
+fn Receiver.find_frame(self) -> List<u8>? { @first_try() else @second_try() }
+
 // Sparks leave guesses tied, and the winner of a tie can happen to pass the checksum.
-fn Receiver.find_frame(self) -> List<u8>? {
+fn Receiver.first_try(self) -> List<u8>? {
+  claim @attempt_on(@arrivals).first.gives(result)
+  claim never panics
+  claim terminates
+
+  prove filed(@arrivals, @schedule) == @heard
   if @levels_heard - @sparks_heard < @fewest_levels() { return none }
   search.find_frame(@heard, @limit)
+}
+
+// A few levels that have figures can outweigh any number that have none, so a mix is tried again
+// as though none had a figure. Then none is a spark, and they all count.
+fn Receiver.second_try(self) -> List<u8>? {
+  claim @attempt_on(@arrivals).second.gives(result)
+  claim never panics
+  claim terminates
+
+  if not (0 < @figures_heard < @levels_heard) or @levels_heard < @fewest_levels() { return none }
+  bare = @heard.map(samples => samples.map(sample => Sample { ..sample, noise: trust.unknown }))
+  prove every step, samples in bare {
+    samples == samples_of(step, without_figures(@arrivals), @schedule)
+  } by {
+    filed_without_figures(@arrivals, step, @schedule)
+  }
+
+  prove bare == filed(without_figures(@arrivals), @schedule)
+  proof filed_ceiling(without_figures(@arrivals), @schedule)
+  search.find_frame(bare, @limit)
 }
 
 // Until a level has left the window, this would only repeat the search of all that has been heard.
@@ -266,7 +330,7 @@ fn Receiver.find_frame_in_window(self) -> List<u8>? {
 fn Receiver.window_alone(self) -> Receiver {
   claim result.arrivals == @in_window()
   claim result.heard.size == @heard.size and result.limit == @limit
-  claim result.heard == @attempt_on(@in_window()).heard
+  claim result.attempt_on(result.arrivals) == @attempt_on(@in_window())
   claim never panics
   claim terminates
 
@@ -280,7 +344,8 @@ fn Receiver.window_alone(self) -> Receiver {
   for at, arrival in @newest {
     invariant alone.arrivals == @in_window()[..at]
 
-    proof part_of_ceiling(@arrivals, @arrivals.size - @newest.size, at)
+    proof part_fits(@arrivals, @arrivals.size - @newest.size, at + 1)
+    prove alone.arrivals + [arrival] == @arrivals[@arrivals.size - @newest.size..][..at + 1]
     alone.hear(arrival.position, arrival.level, arrival.noise)
   }
 
@@ -309,25 +374,55 @@ spec fn Receiver.window_has(self, message: [u8]) -> Bool {
   @attempt_on(@in_window()).can_deliver(message)
 }
 
-// All that an attempt at decoding goes by. `levels` leaves out sparks, and `heard` has the samples
-// of each step.
-spec data Attempt { levels: Int, heard: List<List<Sample>>, limit: Int }
+// All that one try goes by. `levels` leaves out sparks, and `heard` has the samples of each step.
+spec data Try { levels: Int, heard: List<List<Sample>>, limit: Int }
 
-spec fn Receiver.attempt_on(self, levels: [Arrival]) -> Attempt {
-  heard = range_list(0, @heard.size).map(step => samples_of(step, levels, @schedule))
-  Attempt { levels: non_sparks(levels), heard, limit: @limit }
+spec fn Receiver.try_on(self, levels: [Arrival]) -> Try {
+  Try { levels: non_sparks(levels), heard: filed(levels, @schedule), limit: @limit }
 }
 
 // Whether there are enough levels to try, and this message, with its checksum, is among the guesses
 // that are kept to the end.
-spec fn Attempt.can_deliver(self, message: [u8]) -> Bool {
+spec fn Try.can_deliver(self, message: [u8]) -> Bool {
   message.size == @heard.size / 2 - frame.checksum_size
     and @levels >= message.size + 4
     and plain.kept(@heard, @limit, @heard.size).has(frame.chunks_for(message))
 }
 
 // Whether this message can be delivered, and the other one doesn't beat it.
-spec fn Attempt.prefers(self, message: [u8], other: [u8]) -> Bool {
+spec fn Try.prefers(self, message: [u8], other: [u8]) -> Bool {
   @can_deliver(message)
     and not plain.beats(frame.chunks_for(other), frame.chunks_for(message), @heard)
+}
+
+// Whether this is the frame of the best message that can be delivered, or none if none can.
+spec fn Try.gives(self, found: List<u8>?) -> Bool {
+  (if found is some(bytes) {
+    frame.passes(bytes) and @can_deliver(bytes[..bytes.size - 4])
+  })
+    and every other: List<u8> {
+      if @can_deliver(other) {
+        found is some(bytes) and @prefers(bytes[..bytes.size - 4], other)
+      }
+    }
+}
+
+// The two tries that some levels get. Unless they're a mix, the second has nothing to go by.
+spec data Attempt { first: Try, second: Try }
+
+spec fn Receiver.attempt_on(self, levels: [Arrival]) -> Attempt {
+  Attempt {
+    first: @try_on(levels),
+    second: @try_on(if is_mix(levels) { without_figures(levels) } else { [] }),
+  }
+}
+
+spec fn Attempt.can_deliver(self, message: [u8]) -> Bool {
+  @first.can_deliver(message) or @second.can_deliver(message)
+}
+
+// Any message from the first try comes before all those from the second.
+spec fn Attempt.prefers(self, message: [u8], other: [u8]) -> Bool {
+  if @first.can_deliver(other) { return @first.prefers(message, other) }
+  @first.can_deliver(message) or @second.prefers(message, other)
 }

@@ -151,6 +151,32 @@ test "a receiver that starts afresh forgets its sparks" {
   expect receiver.decode() == delivery_of("")
 }
 
+// Without its figure, a spark could cost nearly twice as much.
+fn with_room_for_bare_sparks(count: Size) -> Receiver {
+  Receiver { ..Receiver(6, limit: 4), bare_excess: (1 << 62) - 1 - count * 32_895 * 32_895 }
+}
+
+test "a receiver starts afresh rather than let a second try's cost overflow" {
+  (first, last) = each<(NoiseFigure?, NoiseFigure?)>((13, none), (none, 13))
+  var receiver = with_room_for_bare_sparks(30)
+  receiver.receive(0, List.filled(29, Level(32_767)), first)
+  receiver.receive(29, [32_767], last)
+  expect receiver.levels_heard == 30
+  expect receiver.decode() == :needs_more(Request { from: 30, count: 2 })
+
+  receiver.receive(30, Sender("boiler").levels(30, 120), each(first, last))
+  expect receiver.levels_heard == 120
+  expect receiver.decode() == delivery_of("boiler")
+}
+
+test "that cost doesn't matter until a level comes that has no figure" {
+  var receiver = with_room_for_bare_sparks(30)
+  receiver.receive(0, List.filled(100, Level(32_767)), figure: 13)
+  expect receiver.levels_heard == 100
+  receiver.receive(100, [0])
+  expect receiver.levels_heard == 1
+}
+
 test "a receiver that starts afresh empties its window, and keeps the size of it" {
   var receiver = Receiver(3, window: 28)
   receiver.receive(0, Sender("gas").levels(0, 28))

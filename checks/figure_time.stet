@@ -1,5 +1,5 @@
 // Checks that an attempt takes at most twice as long with noise figures as it does without them,
-// on the same levels.
+// on the same levels, or three times as long if only some of them have one.
 import random
 import spinal { GuessLimit, NoiseFigure, Receiver, Sender }
 
@@ -7,8 +7,8 @@ import /demo/air { Air }
 
 const message_size = 32
 
-// Without a `figure`, each level gets a random one, or none.
-data Hearing { decibels: Int, count: Size, figure: NoiseFigure? }
+// Without a `figure`, each level gets a random one. In a mix, one level in six has none.
+data Hearing { decibels: Int, count: Size, figure: NoiseFigure?, is_mix: Bool = false }
 
 data TooSlow { hearing: Hearing, limit: GuessLimit, with_figures: Duration, without: Duration }
 data Inconsistent { hearing: Hearing }
@@ -26,6 +26,10 @@ const hearings = [
   // Those two have too many sparks for a search to start, and these have just few enough.
   Hearing { decibels: -15, count: 180, figure: 1 },
   Hearing { decibels: -30, count: 720, figure: 13 },
+  // These are too noisy for the first try to deliver, so there's a second.
+  Hearing { decibels: 5, count: 78, figure: 42, is_mix: true },
+  Hearing { decibels: -15, count: 18_000, figure: none, is_mix: true },
+  Hearing { decibels: -30, count: 18_000, figure: 2337, is_mix: true },
 ]
 
 fn time_to_decode(receiver: Receiver, hearing: Hearing) -> Duration {
@@ -41,8 +45,9 @@ fn check_time(hearing: Hearing, limit: GuessLimit) {
   levels = link.carry(Sender(rng.bytes(message_size)).levels(0, hearing.count))
   plain.receive(0, levels)
   for position, level in levels {
-    any_figure = NoiseFigure.of(rng.between(-1000, 5000))
-    weighted.receive(u64(position), [level], hearing.figure else any_figure)
+    figure = hearing.figure else NoiseFigure(rng.between(0, 5000))
+    is_bare = hearing.is_mix and rng.below(6) == 0
+    weighted.receive(u64(position), [level], if is_bare { none } else { figure })
   }
 
   // A busy machine can slow either side, so this compares the best of many turns.
@@ -52,7 +57,8 @@ fn check_time(hearing: Hearing, limit: GuessLimit) {
     without = min(without, time_to_decode(plain, hearing))
   }
 
-  if with_figures > without * 2 { fail TooSlow { hearing, limit, with_figures, without } }
+  most = without * if hearing.is_mix { 3 } else { 2 }
+  if with_figures > most { fail TooSlow { hearing, limit, with_figures, without } }
 }
 
 fn main() {

@@ -48,8 +48,16 @@ pub spec fn non_sparks(arrivals: [Arrival]) -> Int {
   })
 }
 
+pub spec fn figures_in(arrivals: [Arrival]) -> Int {
+  arrivals.count(arrival => arrival.noise != trust.unknown)
+}
+
 // Whether some of these levels have a figure, and some have none.
 pub spec fn is_mix(arrivals: [Arrival]) -> Bool {
+  opaque
+
+  claim result == (0 < figures_in(arrivals) < arrivals.size)
+
   (any arrival in arrivals { arrival.noise != trust.unknown })
     and any arrival in arrivals { arrival.noise == trust.unknown }
 }
@@ -70,13 +78,39 @@ pub spec fn ceiling_of(arrivals: [Arrival]) -> Int {
   arrivals.sum(arrival => beam.worst_cost(arrival.level, arrival.noise))
 }
 
-// Some levels in a row, and the one after them, can't cost more than all of the levels could.
-pub proof fn part_of_ceiling(arrivals: [Arrival], from: Int, count: Int) {
-  require 0 <= from, 0 <= count, from + count < arrivals.size
+// Whether every cost from these levels fits in 62 bits, in a second try too if there'd be one.
+pub spec fn costs_fit(arrivals: [Arrival]) -> Bool {
+  claim if arrivals.size <= 4_000_000_000 { result }
 
-  spec next = arrivals[from + count]
-  claim ceiling_of(arrivals[from..][..count]) + beam.worst_cost(next.level, next.noise)
-    <= ceiling_of(arrivals)
+  ceiling_of(arrivals) < 1 << 62
+    and (not is_mix(arrivals) or ceiling_of(without_figures(arrivals)) < 1 << 62)
+}
+
+// Some levels in a row can't cost more than all of the levels could.
+pub proof fn part_fits(arrivals: [Arrival], from: Int, count: Int) {
+  require 0 <= from, 0 <= count, from + count <= arrivals.size
+  claim if costs_fit(arrivals) { costs_fit(arrivals[from..][..count]) }
+
+  part_of_ceiling(arrivals, from, count)
+  part_of_ceiling(without_figures(arrivals), from, count)
+  prove without_figures(arrivals[from..][..count]) == without_figures(arrivals)[from..][..count]
+}
+
+proof fn part_of_ceiling(arrivals: [Arrival], from: Int, count: Int) {
+  require 0 <= from, 0 <= count, from + count <= arrivals.size
+  claim ceiling_of(arrivals[from..][..count]) <= ceiling_of(arrivals)
+}
+
+// What one more level does to each of the totals that a receiver keeps.
+pub proof fn one_more(arrivals: [Arrival], next: Arrival) {
+  spec all = arrivals + [next]
+  claim ceiling_of(all) == ceiling_of(arrivals) + beam.worst_cost(next.level, next.noise)
+  claim ceiling_of(without_figures(all))
+    == ceiling_of(without_figures(arrivals)) + beam.worst_cost(next.level, trust.unknown)
+  claim figures_in(all) == figures_in(arrivals) + if next.noise == trust.unknown { 0 } else { 1 }
+
+  prove without_figures(all)
+    == without_figures(arrivals) + [Arrival { ..next, noise: trust.unknown }]
 }
 
 // The levels that were sent from one step of the chain, each with the key of its own pass.
@@ -95,11 +129,53 @@ pub spec fn samples_of(step: Int, arrivals: [Arrival], order: Schedule) -> List<
 pub proof fn filed_once(arrivals: [Arrival], next: Arrival, order: Schedule) {
   spec slot = order.slot(next.position)
   spec sample = Sample { key: chain.pass_key(slot.pass), level: next.level, noise: next.noise }
-  claim ceiling_of(arrivals + [next])
-    == ceiling_of(arrivals) + beam.worst_cost(next.level, next.noise)
   claim every step in 0..order.steps {
     samples_of(step, arrivals + [next], order)
       == samples_of(step, arrivals, order) + if step == slot.step { [sample] } else { [] }
+  }
+}
+
+// The samples of every step.
+pub spec fn filed(arrivals: [Arrival], order: Schedule) -> List<List<Sample>> {
+  range_list(0, order.steps).map(step => samples_of(step, arrivals, order))
+}
+
+// Filing levels doesn't change the most that they could cost.
+pub proof fn filed_ceiling(arrivals: [Arrival], order: Schedule) {
+  decreases arrivals.size
+  claim beam.ceiling_of_steps(filed(arrivals, order)) == ceiling_of(arrivals)
+
+  if arrivals.last() is some(last) {
+    earlier = arrivals[..arrivals.size - 1]
+    step = order.slot(last.position).step
+    filed_ceiling(earlier, order)
+    filed_once(earlier, last, order)
+    one_more(earlier, last)
+    prove arrivals == earlier + [last]
+    before = filed(earlier, order)
+    after = filed(arrivals, order)
+    prove after == before[..step] + [after[step]] + before[step + 1..]
+    prove before == before[..step] + [before[step]] + before[step + 1..]
+    prove beam.ceiling(after[step])
+      == beam.ceiling(before[step]) + beam.worst_cost(last.level, last.noise)
+  }
+}
+
+// Figures can be taken off before the levels are filed, or after.
+pub proof fn filed_without_figures(arrivals: [Arrival], step: Int, order: Schedule) {
+  require 0 <= step < order.steps
+  decreases arrivals.size
+  claim samples_of(step, without_figures(arrivals), order)
+    == samples_of(step, arrivals, order).map(sample => Sample { ..sample, noise: trust.unknown })
+
+  if arrivals.last() is some(last) {
+    earlier = arrivals[..arrivals.size - 1]
+    bare = Arrival { ..last, noise: trust.unknown }
+    filed_without_figures(earlier, step, order)
+    filed_once(earlier, last, order)
+    filed_once(without_figures(earlier), bare, order)
+    prove arrivals == earlier + [last]
+    prove without_figures(arrivals) == without_figures(earlier) + [bare]
   }
 }
 

@@ -16,8 +16,8 @@ pub proof fn nearest_is_delivered(receiver: Receiver, message: List<u8>) {
   claim receiver.decode() is :delivered(bytes) and (bytes == message or receiver.window_has(bytes))
 
   nearest_is_kept(chunks, receiver.heard, receiver.limit, chunks.size)
-  prove receiver.attempt_on(receiver.arrivals).heard == receiver.heard
-  prove receiver.attempt_on(receiver.arrivals).can_deliver(message)
+  prove receiver.try_on(receiver.arrivals).heard == receiver.heard
+  prove receiver.try_on(receiver.arrivals).can_deliver(message)
   if receiver.decode() is :delivered(bytes) and not receiver.window_has(bytes) {
     prove frame.chunks_for(bytes) == chunks
     frame.chunks_tell_frames_apart(frame.sealed(bytes), frame.sealed(message))

@@ -45,6 +45,7 @@ proof fn only_one_is_best(attempt: Attempt, one: [u8], other: [u8]) {
   require attempt.prefers(one, other), attempt.prefers(other, one)
   claim one == other
 
-  plain.kept_in_order(attempt.heard, attempt.limit, attempt.heard.size)
+  plain.kept_in_order(attempt.first.heard, attempt.first.limit, attempt.first.heard.size)
+  plain.kept_in_order(attempt.second.heard, attempt.second.limit, attempt.second.heard.size)
   frame.chunks_tell_frames_apart(frame.sealed(one), frame.sealed(other))
 }
