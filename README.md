@@ -49,7 +49,7 @@ Your link has five jobs:
 - Check a size or a request's count that came over the air, since a huge one ends the program. Decoding takes about `size * (8 * limit + 200) + 300 * limit` bytes of memory.
 - Keep messages apart. A level doesn't say which message it's from, so a late burst of an earlier one of the same size can deliver that again.
 - Scale what's heard back to the sender's range, as a gain control does. Scale its noise figure with it.
-- Give every burst a noise figure, its own or the usual one, and then sparks can be passed in as they're heard. If you give no figures, leave out samples that a spark has swamped, or use a window. Distances are squared, so one such sample that's far louder than the usual noise can take hundreds of passes to outweigh.
+- Give every burst a noise figure, its own or the usual one, and then sparks can be passed in as they're heard. If you give no figures, leave out samples that a spark has swamped. Distances are squared, so one such sample that's far louder than the usual noise can take hundreds of passes to outweigh. A window only helps once the whole of it is free of them, so sparks that keep coming call for a figure.
 
 **An empty message is less safe than any other,** so an acknowledgment should carry at least a byte. Its frame is all zeros, checksum included, so it wins every tie, and static can deliver it when nobody is sending.
 
@@ -180,6 +180,7 @@ These are the mean levels for 100 random 32-byte messages at 15 dB, with the def
 | 1,000 | 129 | 1,044 | 1,567 |
 
 A window has costs and limits:
+- A whole window has to be free of sparks that have no figure, so sparks that keep coming call for a figure. For 32 bytes at 15 dB, with a window of 200 and a level of 30,000 in every 100, nothing comes by 100,000 levels. With a usual figure of 13, it takes about 130.
 - It saves no memory, since older levels are still kept. Each level in it takes 16 bytes or more besides, and 8 or more during `decode`. Room that isn't filled takes none.
 - Once a level has left it, an attempt may search twice as often, which gives a wrong guess twice the chances to pass the checksum. At the default limit, that takes up to about twice as long. At a limit of 1, a very large window can take five or six times as long, since its levels are filed again for each attempt.
 - It doesn't keep messages apart. When the window isn't enough, an earlier message's levels can still deliver that.
@@ -263,7 +264,7 @@ The proofs stop here:
 - That no size of message is unlucky, as above.
 - That 100 levels of static at -15 dB, with a usual figure of 13, deliver an empty message in at most 2 runs of 2,000 (checks/static.stet).
 - That figures save as many levels as the table says, and change no request.
-- That a window of 200 keeps within the bounds above, and that a window changes no request's size. The table's other rows, and a window's time and memory, were measured by hand.
+- That a window of 200 keeps within the bounds above, and that a window changes no request's size. The table's other rows, a window's time and memory, and the example of sparks that keep coming were measured by hand.
 - That an attempt with figures takes at most twice as long as one without, or three times if only some levels have one, on a sample of signals, figures and limits (checks/figure_time.stet).
 - That with nothing lost, 32-byte messages average at least 3.23 bits a level at 25 dB, 1.85 at 15 dB and 0.75 at 5 dB (checks/rate.stet).
 - That with nothing lost, messages of 3, 20 and 45 bytes together take at most 5% more levels or decoding work than if every pass went in the same order, at each of those ratios (checks/fixed_order.stet). The work is counted, and isn't timed.
