@@ -61,6 +61,8 @@ The demo sends a job to a plumber through simulated noise. It takes 111 levels i
 
 If your radio measures the noise in each burst, pass that in, so that bad levels don't swamp good ones. A figure is the root mean square of the noise, on the sender's scale, as a whole number from 0 to 65,535. To get one from a ratio of signal to noise in decibels, round `73.9 / 10^(decibels / 20)`. That's 4 at 25 dB, 13 at 15 dB and 416 at -15 dB.
 
+A figure has to cover any offset or interference too, since the noise is all that differs between what's heard and what was sent. At 15 dB, with every level 100 too high, it's the square root of `13^2 + 100^2`, or 101. With that figure, or none, 32 bytes take about 1,100 levels. With 13, nothing comes by 100,000.
+
 ```stet
 import random
 import radio/spinal { Level, NoiseFigure, Receiver, Sender }
@@ -119,7 +121,7 @@ These are the mean levels for 100 random 32-byte messages, with the default limi
 
 Figures have limits:
 - The receiver takes a figure on trust, and doesn't check it against what it hears.
-- A rough one will do, as the table shows, though a long message feels it more. At 25 dB, 1,500 bytes take a fifth more levels with a figure of 2 than with 4. One that's far too small slows a message, or can stop it, since the right guess's gaps are then clipped like any other's. If in doubt, go higher.
+- A rough one will do, as the table shows, though a long message feels it more. At 25 dB, 1,500 bytes take a fifth more levels with a figure of 2 than with 4. One that's far too small slows a message, or can stop it, since the right guess's gaps are then clipped like any other's. If in doubt, go higher, though a higher figure only clips louder sparks.
 - A link that gives any figures should cover every burst, if only by a usual figure. Beside levels that have figures, one with none is trusted least, however clear it was, and a spark in it isn't clipped.
 
 **If only some levels have a figure,** and they deliver nothing, they get a second try as though none had one. So you get a message whenever the same levels would give you one with no figures. No level counts as a spark in that try, and none is clipped. Where every level has a figure, or none has, there's no second try. It has costs:
@@ -263,7 +265,7 @@ The proofs stop here:
 - How many levels a request asks for, and that the first starts at 0.
 - That no size of message is unlucky, as above.
 - That 100 levels of static at -15 dB, with a usual figure of 13, deliver an empty message in at most 2 runs of 2,000 (checks/static.stet).
-- That figures save as many levels as the table says, and change no request.
+- That figures save as many levels as the table says, and change no request. The example of an offset was measured by hand.
 - That a window of 200 keeps within the bounds above, and that a window changes no request's size. The table's other rows, a window's time and memory, and the example of sparks that keep coming were measured by hand.
 - That an attempt with figures takes at most twice as long as one without, or three times if only some levels have one, on a sample of signals, figures and limits (checks/figure_time.stet).
 - That with nothing lost, 32-byte messages average at least 3.23 bits a level at 25 dB, 1.85 at 15 dB and 0.75 at 5 dB (checks/rate.stet).

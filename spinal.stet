@@ -27,7 +27,8 @@ pub type Level = i16
 pub type Position = schedule.Position
 
 // The root mean square of a burst's noise, on the sender's scale: 4 at 25 dB, 13 at 15 dB and 416
-// at -15 dB. A figure of 0 counts as 1, and any over 4,096 counts as 4,096.
+// at -15 dB. It has to cover any offset or interference too. A figure of 0 counts as 1, and any
+// over 4,096 counts as 4,096.
 pub type NoiseFigure = trust.Figure
 
 // Makes the levels of one message. It never changes, so it can answer requests in any order.
