@@ -170,6 +170,8 @@ That prints `Bring 22 mm fittings, in 143 levels`.
 
 **To choose a window,** take the levels that a message needs in the weakest signal that you expect once the air has cleared, and add half. A 32-byte message needs about 80 at 25 dB, 130 at 15 dB and 320 at 5 dB, so 200 suits 15 dB. For other sizes, those grow roughly in proportion to `size + 4`. A window that's too small is never enough, and doesn't help. One that's too large takes longer to be rid of the bad levels. If in doubt, go larger.
 
+Those numbers assume that nothing is lost, so measure with your link's own loss. At 25 dB, 1,500 bytes need about 3,500 levels, which suggests a window of about 5,000. With half of the levels lost at random, they need 7,500 to 8,000 to be heard, so that window is too small, and 12,000 suits.
+
 These are the mean levels for 100 random 32-byte messages at 15 dB, with the default limit and nothing lost. checks/window.stet holds a window of 200 to at most 140, 235 and 1,230.
 
 | Window | A good start | A spark at position 20, with no figure | The first 1,000 upside down, with a figure of 13 |
@@ -266,7 +268,7 @@ The proofs stop here:
 - That no size of message is unlucky, as above.
 - That 100 levels of static at -15 dB, with a usual figure of 13, deliver an empty message in at most 2 runs of 2,000 (checks/static.stet).
 - That figures save as many levels as the table says, and change no request. The example of an offset was measured by hand.
-- That a window of 200 keeps within the bounds above, and that a window changes no request's size. The table's other rows, a window's time and memory, and the example of sparks that keep coming were measured by hand.
+- That a window of 200 keeps within the bounds above, and that a window changes no request's size. The table's other rows, a window's time and memory, and the examples of loss and of sparks that keep coming were measured by hand.
 - That an attempt with figures takes at most twice as long as one without, or three times if only some levels have one, on a sample of signals, figures and limits (checks/figure_time.stet).
 - That with nothing lost, 32-byte messages average at least 3.23 bits a level at 25 dB, 1.85 at 15 dB and 0.75 at 5 dB (checks/rate.stet).
 - That with nothing lost, messages of 3, 20 and 45 bytes together take at most 5% more levels or decoding work than if every pass went in the same order, at each of those ratios (checks/fixed_order.stet). The work is counted, and isn't timed.

@@ -115,7 +115,8 @@ pub type Receiver {
 // `usual_figure` stands for the noise of any burst that has no figure of its own.
 //
 // With a `window`, a message is delivered as soon as that many of the newest levels are enough,
-// whatever came before them. Choose about one and a half times the levels that a message takes.
+// whatever came before them. Choose about one and a half times the levels that a message takes,
+// as measured with your link's own loss.
 pub fn Receiver.new(
   message_size: Size,
   limit: GuessLimit = 256,
