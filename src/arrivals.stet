@@ -92,8 +92,6 @@ pub proof fn part_fits(arrivals: [Arrival], from: Int, count: Int) {
   claim if costs_fit(arrivals) { costs_fit(arrivals[from..][..count]) }
 
   part_of_ceiling(arrivals, from, count)
-  part_of_ceiling(without_figures(arrivals), from, count)
-  prove without_figures(arrivals[from..][..count]) == without_figures(arrivals)[from..][..count]
 }
 
 proof fn part_of_ceiling(arrivals: [Arrival], from: Int, count: Int) {
@@ -108,9 +106,6 @@ pub proof fn one_more(arrivals: [Arrival], next: Arrival) {
   claim ceiling_of(without_figures(all))
     == ceiling_of(without_figures(arrivals)) + beam.worst_cost(next.level, trust.unknown)
   claim figures_in(all) == figures_in(arrivals) + if next.noise == trust.unknown { 0 } else { 1 }
-
-  prove without_figures(all)
-    == without_figures(arrivals) + [Arrival { ..next, noise: trust.unknown }]
 }
 
 // The levels that were sent from one step of the chain, each with the key of its own pass.
@@ -174,7 +169,6 @@ pub proof fn filed_without_figures(arrivals: [Arrival], step: Int, order: Schedu
     filed_without_figures(earlier, step, order)
     filed_once(earlier, last, order)
     filed_once(without_figures(earlier), bare, order)
-    prove arrivals == earlier + [last]
     prove without_figures(arrivals) == without_figures(earlier) + [bare]
   }
 }

@@ -44,14 +44,6 @@ pub proof fn clean_signal_is_delivered(receiver: Receiver, message: List<u8>, se
 
     arrivals.no_distance_unless_one_differs(receiver.arrivals, step, state, receiver.schedule)
     prove receiver.heard[step] == samples_of(step, receiver.arrivals, receiver.schedule)
-    prove every chunk in 0..16 {
-      chunk == chunks[step]
-        or beam.distance(chain.state_after(chunks[..step] + [Chunk(chunk)]), receiver.heard[step])
-          > 0
-    } by {
-      wrong = chain.state_after(chunks[..step] + [Chunk(chunk)])
-      arrivals.no_distance_unless_one_differs(receiver.arrivals, step, wrong, receiver.schedule)
-    }
   }
 
   prove every steps in 0..=chunks.size { is_nearest(chunks[..steps], receiver.heard) } by {
