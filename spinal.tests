@@ -63,6 +63,35 @@ test "a request starts after the first burst, wherever in the stream that is" {
   expect receiver.decode() == :needs_more(Request { from: from + 4, count: 6 })
 }
 
+test "a request follows the furthest level across the wrap" {
+  sender = Sender("boiler")
+  var receiver = Receiver(6)
+  receiver.receive(u64.max_value() - 1, sender.levels(u64.max_value() - 1, 4))
+  expect receiver.decode() == :needs_more(Request { from: 2, count: 6 })
+  receiver.receive(u64.max_value() - 9, sender.levels(u64.max_value() - 9, 2))
+  expect receiver.decode() == :needs_more(Request { from: 2, count: 4 })
+}
+
+test "the furthest level is judged the short way round" {
+  half = u64(1) << 63
+  (second, from) = each((half - 1, half), (half + 1, u64(1)))
+  var receiver = Receiver(6)
+  receiver.receive(0, [0])
+  receiver.receive(second, [0])
+  expect receiver.decode() == :needs_more(Request { from, count: 8 })
+}
+
+test "a higher limit takes fewer levels" {
+  (limit, levels) = each((1, 25), (16, 19), (256, 13))
+  var receiver = Receiver(8, GuessLimit(limit))
+  while receiver.decode() is :needs_more(request) {
+    receiver.receive(request.from, Sender("stopcock").levels(request.from, request.count))
+  }
+
+  expect receiver.decode() == delivery_of("stopcock")
+  expect receiver.levels_heard == levels
+}
+
 test "bursts may be lost, out of order, repeated or far in the future" {
   sender = Sender("boiler")
   var receiver = Receiver(6, limit: 16)

@@ -55,6 +55,20 @@ test "sparks that have no figure swamp what follows" {
   expect after_sparks(none).decode() == :needs_more(Request { from: 1028, count: 65 })
 }
 
+// Hears enough of "hot" to deliver it, and then one level that's as loud as can be.
+fn loud_after_delivery(usual_figure: NoiseFigure?) -> Outcome {
+  var receiver = Receiver(3, usual_figure: usual_figure)
+  receiver.receive(0, Sender("hot").levels(0, 28))
+  expect receiver.decode() == :delivered("hot")
+  receiver.receive(28, [32_767])
+  receiver.decode()
+}
+
+test "a loud level can undo a delivery, unless it has a figure" {
+  expect loud_after_delivery(none) == :needs_more(Request { from: 29, count: 2 })
+  expect loud_after_delivery(13) == :delivered("hot")
+}
+
 test "any bursts with any figures are taken in, and change no request" (
   usual_figure: NoiseFigure?,
   bursts: List<(Position, List<Level>, NoiseFigure?)>,
