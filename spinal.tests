@@ -1,5 +1,7 @@
 import random
 
+import ./tests/transfer
+
 test "levels are the same however they're split into bursts" (
   message: List<u8>,
   from: u64,
@@ -83,13 +85,7 @@ test "the furthest level is judged the short way round" {
 
 test "a higher limit takes fewer levels" {
   (limit, levels) = each((1, 25), (16, 19), (256, 13))
-  var receiver = Receiver(8, GuessLimit(limit))
-  while receiver.decode() is :needs_more(request) {
-    receiver.receive(request.from, Sender("stopcock").levels(request.from, request.count))
-  }
-
-  expect receiver.decode() == delivery_of("stopcock")
-  expect receiver.levels_heard == levels
+  expect transfer.as_asked("stopcock", Receiver(8, GuessLimit(limit))).levels_heard == levels
 }
 
 test "bursts may be lost, out of order, repeated or far in the future" {

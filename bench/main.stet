@@ -1,33 +1,16 @@
 // Measures how many levels a message takes, and how long each end spends on them.
-import random
-import spinal { Receiver, Sender }
+import spinal { Sender }
 import extra/timing
 
-import /demo/air { Air }
+import /demo/air
+import /tests/transfer
 
 const trials = 100
 
-// Returns the receiver as it was when it first delivered the message.
-fn transfer(message_size: Size, decibels: Int, seed: Int) -> Receiver {
-  var rng = random.stream(seed, 1), link = Air(decibels, seed), receiver = Receiver(message_size)
-  message = rng.bytes(message_size)
-  sender = Sender(message)
-  loop {
-    match receiver.decode() {
-      :delivered(bytes) => {
-        if bytes != message { panic("the wrong message was delivered") }
-        return receiver
-      }
-      :needs_more(request) => {
-        receiver.receive(request.from, link.carry(sender.levels(request.from, request.count)))
-      }
-    }
-  }
-}
-
 fn report_transfers(message_size: Size, decibels: Int) {
   start = Clock.monotonic()
-  receivers = List.filled_by(trials, seed => transfer(message_size, decibels, seed))
+  receivers =
+    List.filled_by(trials, seed => transfer.of_random_message(message_size, decibels, seed))
   transferred = Clock.monotonic()
   delivered = receivers.count(receiver => receiver.decode() is :delivered(_))
   last_attempt = (Clock.monotonic() - transferred) / delivered

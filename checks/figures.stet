@@ -2,9 +2,10 @@
 // each request is answered as asked.
 import parallel
 import random
-import spinal { Level, NoiseFigure, Receiver, Sender }
+import spinal { Level, NoiseFigure, Receiver }
 
 import /demo/air { Air }
+import /tests/transfer
 
 const trials = 100
 const message_size = 32
@@ -26,8 +27,6 @@ data Bound {
 }
 
 data TooManyLevels { bound: Bound, mean: F64 }
-data WrongMessage { bound: Bound, seed: Int }
-data Undelivered { bound: Bound, seed: Int }
 
 const bounds = [
   Bound { signal: :bad_until(100), most: 200 },
@@ -71,13 +70,11 @@ fn Sparks.strike(self, from: Int, edit levels: [Level], edit rng: random.Rng) {
   }
 }
 
-fn levels_needed(bound: Bound, seed: Int) -> Size {
+fn send(bound: Bound, seed: Int) -> Receiver {
   var rng = random.stream(seed, 1), link = Air(0, seed)
-  var receiver = Receiver(message_size, usual_figure: bound.usual_figure)
   message = rng.bytes(message_size)
-  sender = Sender(message)
-  while receiver.decode() is :needs_more(request) {
-    if receiver.levels_heard > 100_000 { fail Undelivered { bound, seed } }
+  fresh = Receiver(message_size, usual_figure: bound.usual_figure)
+  transfer.run(message, fresh, (request, sender, edit receiver) => {
     var from = Int(request.from)
     end = from + request.count
     while from < end {
@@ -88,15 +85,12 @@ fn levels_needed(bound: Bound, seed: Int) -> Size {
       receiver.receive(u64(from), levels, stretch.figure)
       from += levels.size
     }
-  }
-
-  if receiver.decode() != :delivered(message) { fail WrongMessage { bound, seed } }
-  receiver.levels_heard
+  })
 }
 
 fn main() {
   for bound in bounds {
-    needed = parallel.filled_by(trials, seed => levels_needed(bound, seed))
+    needed = parallel.filled_by(trials, seed => send(bound, seed).levels_heard)
     mean = F64(needed.sum()) / F64(trials)
     if mean > bound.most { fail TooManyLevels { bound, mean } }
   }

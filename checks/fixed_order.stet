@@ -1,11 +1,12 @@
 // Checks that a link that loses nothing doesn't pay for the way that each pass starts somewhere
 // new. It's compared with a link that sends every pass in the order that starts from step 0.
 import random
-import spinal { Position, Receiver, Sender }
+import spinal { Position, Receiver }
 
 import /demo/air { Air }
 import /src/frame
 import /src/schedule { Schedule }
+import /tests/transfer
 
 const trials = 30
 const message_sizes = [3, 20, 45]
@@ -14,7 +15,6 @@ const message_sizes = [3, 20, 45]
 // each level that it prices, so those are counted instead.
 data Effort { levels: Int = 0, steps_replayed: Int = 0, levels_priced: Int = 0 }
 
-data WrongMessage { decibels: Int, seed: Int }
 data TooCostly { decibels: Int, effort: Effort, in_fixed_order: Effort }
 
 // Returns the position that would be sent in this one's turn, if its pass began at step 0.
@@ -27,10 +27,9 @@ fn in_fixed_order(order: Schedule, turn: Position) -> Position {
 }
 
 fn Effort.add_transfer(edit self, size: Size, decibels: Int, seed: Int, is_fixed: Bool) {
-  var rng = random.stream(seed, 1), link = Air(decibels, seed), receiver = Receiver(size)
-  message = rng.bytes(size)
-  (sender, order) = (Sender(message), Schedule(frame.chunk_count(size)))
-  while receiver.decode() is :needs_more(request) {
+  var rng = random.stream(seed, 1), link = Air(decibels, seed)
+  order = Schedule(frame.chunk_count(size))
+  finished = transfer.run(rng.bytes(size), Receiver(size), (request, sender, edit receiver) => {
     for _ in 0..request.count {
       turn = u64(receiver.levels_heard)
       position = if is_fixed { in_fixed_order(order, turn) } else { turn }
@@ -39,10 +38,9 @@ fn Effort.add_transfer(edit self, size: Size, decibels: Int, seed: Int, is_fixed
 
     @steps_replayed += order.steps
     @levels_priced += receiver.levels_heard
-  }
+  })
 
-  if receiver.decode() != :delivered(message) { fail WrongMessage { decibels, seed } }
-  @levels += receiver.levels_heard
+  @levels += finished.levels_heard
 }
 
 fn measure(decibels: Int, is_fixed: Bool) -> Effort {

@@ -2,9 +2,10 @@
 // and each request is answered as asked.
 import parallel
 import random
-import spinal { Level, NoiseFigure, Receiver, Sender }
+import spinal { Level, NoiseFigure, Receiver }
 
 import /demo/air { Air }
+import /tests/transfer
 
 const trials = 100
 const message_size = 32
@@ -16,8 +17,6 @@ type Start = good | spark_at_20 | flipped_until(Int)
 data Bound { start: Start, usual_figure: NoiseFigure? = none, most: F64 }
 
 data TooManyLevels { bound: Bound, mean: F64 }
-data WrongMessage { bound: Bound, seed: Int }
-data Undelivered { bound: Bound, seed: Int }
 
 const bounds = [
   Bound { start: :good, most: 140 },
@@ -33,28 +32,22 @@ fn Start.heard_as(self, level: Level, position: Int) -> Level {
   }
 }
 
-fn levels_needed(bound: Bound, seed: Int) -> Size {
+fn send(bound: Bound, seed: Int) -> Receiver {
   var rng = random.stream(seed, 1), link = Air(15, seed)
-  var receiver = Receiver(message_size, usual_figure: bound.usual_figure, window: window)
-  message = rng.bytes(message_size)
-  sender = Sender(message)
-  while receiver.decode() is :needs_more(request) {
-    if receiver.levels_heard > 100_000 { fail Undelivered { bound, seed } }
+  fresh = Receiver(message_size, usual_figure: bound.usual_figure, window: window)
+  transfer.run(rng.bytes(message_size), fresh, (request, sender, edit receiver) => {
     var levels = link.carry(sender.levels(request.from, request.count))
     for offset, edit level in levels {
       level = bound.start.heard_as(level, Int(request.from) + offset)
     }
 
     receiver.receive(request.from, levels)
-  }
-
-  if receiver.decode() != :delivered(message) { fail WrongMessage { bound, seed } }
-  receiver.levels_heard
+  })
 }
 
 fn main() {
   for bound in bounds {
-    needed = parallel.filled_by(trials, seed => levels_needed(bound, seed))
+    needed = parallel.filled_by(trials, seed => send(bound, seed).levels_heard)
     mean = F64(needed.sum()) / F64(trials)
     if mean > bound.most { fail TooManyLevels { bound, mean } }
   }

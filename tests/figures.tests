@@ -1,6 +1,8 @@
 // Bursts that come with noise figures, using only what the package exports.
 import spinal { Level, NoiseFigure, Outcome, Position, Receiver, Request, Sender }
 
+import ./transfer
+
 // Hears the first 28 levels of two messages, at the same positions, in each order.
 fn hot_or_gas(hot: NoiseFigure?, gas: NoiseFigure?, usual_figure: NoiseFigure? = none) -> Outcome {
   var receiver = Receiver(3, usual_figure: usual_figure)
@@ -30,13 +32,8 @@ test "a burst with no figure at all is trusted least" {
 
 test "with no noise, a message takes as many levels whatever the usual figure" {
   figures: List<NoiseFigure?> = [0, 1, 4096, 65_535, none]
-  var receiver = Receiver(8, usual_figure: figures[each(0..5)])
-  while receiver.decode() is :needs_more(request) {
-    receiver.receive(request.from, Sender("stopcock").levels(request.from, request.count))
-  }
-
-  expect receiver.decode() == :delivered("stopcock")
-  expect receiver.levels_heard == 13
+  receiver = Receiver(8, usual_figure: figures[each(0..5)])
+  expect transfer.as_asked("stopcock", receiver).levels_heard == 13
 }
 
 fn after_sparks(usual_figure: NoiseFigure?) -> Receiver {

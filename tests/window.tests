@@ -1,7 +1,7 @@
 // Receivers that have a window, using only what the package exports.
 import spinal { Level, NoiseFigure, Outcome, Position, Receiver, Request, Sender, WindowSize }
 
-import /demo/air { Air }
+import ./transfer
 
 fn sparks(count: Size) -> List<Level> { List.filled(count, Level(32_767)) }
 
@@ -80,33 +80,21 @@ test "each level in the window keeps its figure" {
   expect hot_or_gas(hot: none, gas: 400, usual_figure: 4) == :delivered("hot")
 }
 
-// Answers each request as asked, and returns the levels that the message took. Without `decibels`,
-// there's no noise.
-fn levels_needed(message: [u8], window: WindowSize?, decibels: Int? = none) -> Size {
-  var receiver = Receiver(message.size, window: window)
-  var noise = decibels.map(ratio => Air(ratio, seed: 1))
-  while receiver.decode() is :needs_more(request) {
-    expect receiver.levels_heard < 10_000
-    sent = Sender(message).levels(request.from, request.count)
-    receiver.receive(request.from, if edit noise is some(link) { link.carry(sent) } else { sent })
-  }
-
-  expect receiver.decode() == :delivered(message)
-  receiver.levels_heard
-}
-
 test "a window that holds every level changes nothing" {
-  expect levels_needed("stopcock", each(13, 200, 1_000_000_000, Int.max_value())) == 13
+  receiver = Receiver(8, window: each<WindowSize>(13, 200, 1_000_000_000, Int.max_value()))
+  expect transfer.as_asked("stopcock", receiver).levels_heard == 13
 }
 
 test "a window that's too small for the message doesn't hold it back" {
-  expect levels_needed("stopcock", each(1, 11, 12)) == 13
+  receiver = Receiver(8, window: each<WindowSize>(1, 11, 12))
+  expect transfer.as_asked("stopcock", receiver).levels_heard == 13
 }
 
 test "nor does one that's too small for the signal" {
-  without = levels_needed("stopcock", window: none, decibels: -5)
-  expect without > 200
-  expect levels_needed("stopcock", window: 50, decibels: -5) == without
+  without = transfer.as_asked("stopcock", Receiver(8), decibels: -5).levels_heard
+  expect 200 < without < 10_000
+  windowed = transfer.as_asked("stopcock", Receiver(8, window: 50), decibels: -5)
+  expect windowed.levels_heard == without
 }
 
 test "any bursts are taken in with any window, which changes no request" (
