@@ -6,41 +6,35 @@ import /tests/transfer
 
 const trials = 20
 
-// The most levels that messages of one size may take on average. Without `decibels`, there's no
-// noise.
-data Bound { message_size: Size, decibels: Int? = none, figure: NoiseFigure? = none, most: F64 }
+// Without `decibels`, there's no noise.
+data Setting { message_size: Size, decibels: Int? = none, figure: NoiseFigure? = none }
 
-data TooManyLevels { bound: Bound, mean: F64 }
-
-const examples = [
-  Bound { message_size: 0, most: 6 },
-  Bound { message_size: 32, most: 59 },
-  Bound { message_size: 62, most: 108 },
-  Bound { message_size: 64, most: 112 },
-  Bound { message_size: 92, most: 158 },
-  Bound { message_size: 200, most: 336 },
-  Bound { message_size: 1013, most: 1678 },
-  Bound { message_size: 221, decibels: 25, most: 551 },
-  Bound { message_size: 234, decibels: 25, most: 583 },
-  Bound { message_size: 1013, decibels: 25, most: 2491 },
-  Bound { message_size: 62, figure: 1, most: 108 },
-  Bound { message_size: 221, decibels: 25, figure: 4, most: 551 },
-  Bound { message_size: 1013, decibels: 25, figure: 4, most: 2491 },
-]
-
-fn check(bound: Bound) {
-  mean = transfer.mean_levels(bound.message_size, bound.decibels, trials, bound.figure)
-  if mean > bound.most { fail TooManyLevels { bound, mean } }
+fn check(setting: Setting, most: F64) {
+  transfer.check_mean("{setting}", trials, most, seed => {
+    transfer.of_random_message(setting.message_size, setting.decibels, seed, setting.figure)
+  })
 }
 
 // Checks the two figures that README.md gives.
 pub fn check_size(message_size: Size) {
-  check(Bound { message_size, most: 1.65 * F64(message_size + 4) })
-  check(Bound { message_size, decibels: 25, most: 2.45 * F64(message_size + 4) })
+  check(Setting { message_size }, most: 1.65 * F64(message_size + 4))
+  check(Setting { message_size, decibels: 25 }, most: 2.45 * F64(message_size + 4))
 }
 
 fn main() {
-  for bound in examples { check(bound) }
+  check(Setting { message_size: 0 }, most: 6)
+  check(Setting { message_size: 32 }, most: 59)
+  check(Setting { message_size: 62 }, most: 108)
+  check(Setting { message_size: 64 }, most: 112)
+  check(Setting { message_size: 92 }, most: 158)
+  check(Setting { message_size: 200 }, most: 336)
+  check(Setting { message_size: 1013 }, most: 1678)
+  check(Setting { message_size: 221, decibels: 25 }, most: 551)
+  check(Setting { message_size: 234, decibels: 25 }, most: 583)
+  check(Setting { message_size: 1013, decibels: 25 }, most: 2491)
+  check(Setting { message_size: 62, figure: 1 }, most: 108)
+  check(Setting { message_size: 221, decibels: 25, figure: 4 }, most: 551)
+  check(Setting { message_size: 1013, decibels: 25, figure: 4 }, most: 2491)
   for message_size in 0..=50 { check_size(message_size) }
   for message_size in [100, 150, 256, 500, 1500] { check_size(message_size) }
 }

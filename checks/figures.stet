@@ -1,6 +1,5 @@
 // Checks how many levels a message takes when the link gives noise figures. Nothing is lost, and
 // each request is answered as asked.
-import parallel
 import random
 import spinal { Level, NoiseFigure, Receiver }
 
@@ -18,30 +17,7 @@ data Stretch { end: Int = Int.max_value(), decibels: Int, figure: NoiseFigure? =
 type Signal = steady(Int) | bad_until(Int) | in_turns | figure_at_first
 type Sparks = no_sparks | at_position_20 | one_in_20
 
-// The most levels that messages may take on average.
-data Bound {
-  signal: Signal,
-  usual_figure: NoiseFigure? = none,
-  sparks: Sparks = :no_sparks,
-  most: F64,
-}
-
-data TooManyLevels { bound: Bound, mean: F64 }
-
-const bounds = [
-  Bound { signal: :bad_until(100), most: 200 },
-  Bound { signal: :bad_until(500), most: 625 },
-  Bound { signal: :in_turns, most: 260 },
-  Bound { signal: :figure_at_first, most: 140 },
-  Bound { signal: :steady(15), usual_figure: 13, sparks: :at_position_20, most: 140 },
-  Bound { signal: :steady(15), usual_figure: 13, sparks: :one_in_20, most: 150 },
-  Bound { signal: :steady(15), usual_figure: 7, most: 140 },
-  Bound { signal: :steady(15), usual_figure: 13, most: 140 },
-  Bound { signal: :steady(15), usual_figure: 26, most: 140 },
-  Bound { signal: :steady(25), usual_figure: 2, most: 88 },
-  Bound { signal: :steady(25), usual_figure: 4, most: 88 },
-  Bound { signal: :steady(25), usual_figure: 8, most: 88 },
-]
+data Setting { signal: Signal, usual_figure: NoiseFigure? = none, sparks: Sparks = :no_sparks }
 
 fn Signal.stretch_at(self, position: Int) -> Stretch {
   end_of_turn = (position + 1).round_up(20)
@@ -70,28 +46,39 @@ fn Sparks.strike(self, from: Int, edit levels: [Level], edit rng: random.Rng) {
   }
 }
 
-fn send(bound: Bound, seed: Int) -> Receiver {
+fn send(setting: Setting, seed: Int) -> Receiver {
   var rng = random.stream(seed, 1), link = Air(0, seed)
   message = rng.bytes(message_size)
-  fresh = Receiver(message_size, usual_figure: bound.usual_figure)
+  fresh = Receiver(message_size, usual_figure: setting.usual_figure)
   transfer.run(message, fresh, (request, sender, edit receiver) => {
     var from = Int(request.from)
     end = from + request.count
     while from < end {
-      stretch = bound.signal.stretch_at(from)
+      stretch = setting.signal.stretch_at(from)
       link.set_ratio(stretch.decibels)
       var levels = link.carry(sender.levels(u64(from), min(end, stretch.end) - from))
-      bound.sparks.strike(from, edit levels, edit rng)
+      setting.sparks.strike(from, edit levels, edit rng)
       receiver.receive(u64(from), levels, stretch.figure)
       from += levels.size
     }
   })
 }
 
+fn check(setting: Setting, most: F64) {
+  transfer.check_mean("{setting}", trials, most, seed => send(setting, seed))
+}
+
 fn main() {
-  for bound in bounds {
-    needed = parallel.filled_by(trials, seed => send(bound, seed).levels_heard)
-    mean = F64(needed.sum()) / F64(trials)
-    if mean > bound.most { fail TooManyLevels { bound, mean } }
-  }
+  check(Setting { signal: :bad_until(100) }, most: 200)
+  check(Setting { signal: :bad_until(500) }, most: 625)
+  check(Setting { signal: :in_turns }, most: 260)
+  check(Setting { signal: :figure_at_first }, most: 140)
+  check(Setting { signal: :steady(15), usual_figure: 13, sparks: :at_position_20 }, most: 140)
+  check(Setting { signal: :steady(15), usual_figure: 13, sparks: :one_in_20 }, most: 150)
+  check(Setting { signal: :steady(15), usual_figure: 7 }, most: 140)
+  check(Setting { signal: :steady(15), usual_figure: 13 }, most: 140)
+  check(Setting { signal: :steady(15), usual_figure: 26 }, most: 140)
+  check(Setting { signal: :steady(25), usual_figure: 2 }, most: 88)
+  check(Setting { signal: :steady(25), usual_figure: 4 }, most: 88)
+  check(Setting { signal: :steady(25), usual_figure: 8 }, most: 88)
 }

@@ -8,7 +8,11 @@ data TooSlow { decibels: Int, bits_a_level: F64 }
 
 fn main() {
   for (decibels, least) in [(25, 3.23), (15, 1.85), (5, 0.75)] {
-    bits_a_level = F64(8 * message_size) / transfer.mean_levels(message_size, decibels, trials)
+    mean = transfer.mean_levels("{decibels} dB", trials, seed => {
+      transfer.of_random_message(message_size, decibels, seed)
+    })
+
+    bits_a_level = F64(8 * message_size) / mean
     if bits_a_level < least { fail TooSlow { decibels, bits_a_level } }
   }
 }

@@ -1,6 +1,5 @@
 // Checks how many levels a message takes at 15 dB when the receiver has a window. Nothing is lost,
 // and each request is answered as asked.
-import parallel
 import random
 import spinal { Level, NoiseFigure, Receiver }
 
@@ -13,16 +12,7 @@ const window = 200
 
 type Start = good | spark_at_20 | flipped_until(Int)
 
-// The most levels that messages may take on average.
-data Bound { start: Start, usual_figure: NoiseFigure? = none, most: F64 }
-
-data TooManyLevels { bound: Bound, mean: F64 }
-
-const bounds = [
-  Bound { start: :good, most: 140 },
-  Bound { start: :spark_at_20, most: 235 },
-  Bound { start: :flipped_until(1000), usual_figure: 13, most: 1230 },
-]
+data Setting { start: Start, usual_figure: NoiseFigure? = none }
 
 fn Start.heard_as(self, level: Level, position: Int) -> Level {
   match self {
@@ -32,23 +22,25 @@ fn Start.heard_as(self, level: Level, position: Int) -> Level {
   }
 }
 
-fn send(bound: Bound, seed: Int) -> Receiver {
+fn send(setting: Setting, seed: Int) -> Receiver {
   var rng = random.stream(seed, 1), link = Air(15, seed)
-  fresh = Receiver(message_size, usual_figure: bound.usual_figure, window: window)
+  fresh = Receiver(message_size, usual_figure: setting.usual_figure, window: window)
   transfer.run(rng.bytes(message_size), fresh, (request, sender, edit receiver) => {
     var levels = link.carry(sender.levels(request.from, request.count))
     for offset, edit level in levels {
-      level = bound.start.heard_as(level, Int(request.from) + offset)
+      level = setting.start.heard_as(level, Int(request.from) + offset)
     }
 
     receiver.receive(request.from, levels)
   })
 }
 
+fn check(setting: Setting, most: F64) {
+  transfer.check_mean("{setting}", trials, most, seed => send(setting, seed))
+}
+
 fn main() {
-  for bound in bounds {
-    needed = parallel.filled_by(trials, seed => send(bound, seed).levels_heard)
-    mean = F64(needed.sum()) / F64(trials)
-    if mean > bound.most { fail TooManyLevels { bound, mean } }
-  }
+  check(Setting { start: :good }, most: 140)
+  check(Setting { start: :spark_at_20 }, most: 235)
+  check(Setting { start: :flipped_until(1000), usual_figure: 13 }, most: 1230)
 }

@@ -61,16 +61,31 @@ pub fn of_random_message(
   as_asked(rng.bytes(message_size), receiver, decibels, seed)
 }
 
-// Returns the mean number of levels that some random messages take.
+// `setting` says which of a check's cases went wrong.
+pub data TrialFailed { setting: Text, seed: Int, error: TransferError }
+pub data TooManyLevels { setting: Text, mean: F64, most: F64 }
+
+// Makes a transfer for each seed up to `trials`, and returns the mean number of levels they took.
 pub fn mean_levels(
-  message_size: Size,
-  decibels: Int?,
+  setting: Str,
   trials: Size,
-  figure: NoiseFigure? = none,
+  send: pure fn(Int) -> Receiver fails TransferError,
 ) -> F64 {
   needed = parallel.filled_by(trials, seed => {
-    of_random_message(message_size, decibels, seed, figure).levels_heard
+    receiver = send(seed) catch error { fail TrialFailed { setting, seed, error } }
+    receiver.levels_heard
   })
 
   F64(needed.sum()) / F64(trials)
+}
+
+// Fails if that mean is over `most`.
+pub fn check_mean(
+  setting: Str,
+  trials: Size,
+  most: F64,
+  send: pure fn(Int) -> Receiver fails TransferError,
+) {
+  mean = mean_levels(setting, trials, send)
+  if mean > most { fail TooManyLevels { setting, mean, most } }
 }
