@@ -1,6 +1,8 @@
 // Links that give a figure for only some bursts, using only what the package exports.
 import spinal { Level, NoiseFigure, Outcome, Receiver, Request, Sender, WindowSize }
 
+import ./helpers { loud }
+
 // Hears 7 levels of silence that have a figure, and 56 of "hot" that have none, in each order.
 fn after_mix(take receiver: Receiver, heard: Size) -> Outcome {
   is_silence_first = each(true, false)
@@ -30,8 +32,8 @@ test "what the figures deliver comes first" {
 
 test "the levels in a window get a second try too" {
   var windowed = Receiver(3, window: 63), without = Receiver(3)
-  windowed.receive(100, List.filled(100, Level(32_767)))
-  without.receive(100, List.filled(100, Level(32_767)))
+  windowed.receive(100, loud(100))
+  without.receive(100, loud(100))
   expect after_mix(windowed, heard: 163) == :delivered("hot")
   expect after_mix(without, heard: 163) == :needs_more(Request { from: 200, count: 11 })
 }
@@ -55,7 +57,7 @@ test "one level with no figure makes a mix, and an empty burst doesn't" {
 
 test "a window whose levels all have figures gets no second try, whatever came before it" {
   var receiver = Receiver(3, window: 63)
-  receiver.receive(100, List.filled(100, Level(32_767)))
+  receiver.receive(100, loud(100))
   hear_silence_and_hot(edit receiver, hot: 4096)
   expect receiver.decode() == :needs_more(Request { from: 200, count: 11 })
 }

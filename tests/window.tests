@@ -1,36 +1,21 @@
 // Receivers that have a window, using only what the package exports.
 import spinal { Level, NoiseFigure, Outcome, Position, Receiver, Request, Sender, WindowSize }
 
+import ./helpers { hot_after_loud, hot_or_gas, loud }
 import ./transfer
 
-fn sparks(count: Size) -> List<Level> { List.filled(count, Level(32_767)) }
-
-// Hears 1,000 sparks and then 28 levels of a message, as two bursts or as one.
-fn after_sparks(window: WindowSize?) -> Receiver {
-  var receiver = Receiver(3, window: window)
-  hot = Sender("hot").levels(1000, 28)
-  if each(true, false) {
-    receiver.receive(0, sparks(1000))
-    receiver.receive(1000, hot)
-  } else {
-    receiver.receive(0, sparks(1000) + hot)
-  }
-
-  receiver
-}
-
 test "a window leaves sparks behind, and they still count as heard" {
-  receiver = after_sparks(28)
+  receiver = hot_after_loud(Receiver(3, window: 28))
   expect receiver.decode() == :delivered("hot")
   expect receiver.levels_heard == 1028
 }
 
 test "with no window, they swamp what follows" {
-  expect after_sparks(none).decode() == :needs_more(Request { from: 1028, count: 65 })
+  expect hot_after_loud(Receiver(3)).decode() == :needs_more(Request { from: 1028, count: 65 })
 }
 
 test "a spark holds a message back until it has left the window" {
-  var receiver = after_sparks(29)
+  var receiver = hot_after_loud(Receiver(3, window: 29))
   expect receiver.decode() == :needs_more(Request { from: 1028, count: 65 })
   receiver.receive(1028, Sender("hot").levels(1028, 1))
   expect receiver.decode() == :delivered("hot")
@@ -38,7 +23,7 @@ test "a spark holds a message back until it has left the window" {
 }
 
 test "a level that arrives twice takes two places" {
-  var receiver = after_sparks(29)
+  var receiver = hot_after_loud(Receiver(3, window: 29))
   receiver.receive(1027, Sender("hot").levels(1027, 1))
   expect receiver.decode() == :delivered("hot")
 }
@@ -63,21 +48,16 @@ test "the newest levels are the last passed in, whatever their positions and fig
   expect outcome_of([gas, hot], Receiver(3), heard: 56) == :delivered("gas")
 }
 
-fn hot_or_gas(hot: NoiseFigure?, gas: NoiseFigure?, usual_figure: NoiseFigure? = none) -> Outcome {
+fn full_window(usual_figure: NoiseFigure? = none) -> Receiver {
   var receiver = Receiver(3, usual_figure: usual_figure, window: 56)
-  receiver.receive(0, sparks(100))
-  bursts = [
-    Burst { message: "hot", from: 0, figure: hot },
-    Burst { message: "gas", from: 0, figure: gas },
-  ]
-
-  outcome_of(bursts, receiver, heard: 156)
+  receiver.receive(0, loud(100))
+  receiver
 }
 
 test "each level in the window keeps its figure" {
-  expect hot_or_gas(hot: 4, gas: 400) == :delivered("hot")
-  expect hot_or_gas(hot: 400, gas: 4) == :delivered("gas")
-  expect hot_or_gas(hot: none, gas: 400, usual_figure: 4) == :delivered("hot")
+  expect hot_or_gas(full_window(), hot: 4, gas: 400) == :delivered("hot")
+  expect hot_or_gas(full_window(), hot: 400, gas: 4) == :delivered("gas")
+  expect hot_or_gas(full_window(usual_figure: 4), hot: none, gas: 400) == :delivered("hot")
 }
 
 test "a window that holds every level changes nothing" {
