@@ -269,10 +269,10 @@ The proofs stop here:
 - That 100 levels of static at -15 dB, with a usual figure of 13, deliver an empty message in at most 2 runs of 2,000 (checks/static.stet).
 - That figures save as many levels as the table says, and change no request. The example of an offset was measured by hand.
 - That a window of 200 keeps within the bounds above, and that a window changes no request's size. The table's other rows, a window's time and memory, and the examples of loss and of sparks that keep coming were measured by hand.
-- That an attempt with figures takes at most twice as long as one without, or three times if only some levels have one, on a sample of signals, figures and limits (checks/figure_time.stet).
+- That an attempt with figures takes at most twice as long as one without, or three times if only some levels have one, on a sample of signals, figures and limits (checks/timed/figure_time.stet).
 - That with nothing lost, 32-byte messages average at least 3.23 bits a level at 25 dB, 1.85 at 15 dB and 0.75 at 5 dB (checks/rate.stet).
 - That with nothing lost, messages of 3, 20 and 45 bytes together take at most 5% more levels or decoding work than if every pass went in the same order, at each of those ratios (checks/fixed_order.stet). The work is counted, and isn't timed.
-- That an attempt at 32 KiB takes at most twice as long for each byte as one at 512 bytes (checks/long_message.stet).
-- That making a sender and a receiver takes at most a fiftieth as long as one attempt, at 1,500 bytes and at 64 KiB, with the default limit (checks/setup_time.stet).
+- That an attempt at 32 KiB takes at most twice as long for each byte as one at 512 bytes (checks/timed/long_message.stet).
+- That making a sender and a receiver takes at most a fiftieth as long as one attempt, at 1,500 bytes and at 64 KiB, with the default limit (checks/timed/setup_time.stet).
 - That the first example delivers or gives up, over radios that lose levels, and that the other two print what's shown (test/readme.sh).
 - That a receiver still gets its message after starting afresh. The test begins near the limit, and doesn't send 4 billion levels.

@@ -1,10 +1,9 @@
 #!/bin/sh
-# Runs the programs in checks/, apart from those that timing.sh does. They decode thousands of
-# messages, so they're built with optimization, which a .stet script in this folder doesn't get.
+# Runs each program that's directly in checks/, or in the folder that's given. They decode thousands
+# of messages, so they're built with optimization, which a .stet script in this folder doesn't get.
 set -e
-for source in checks/*.stet; do
-  name=$(basename "$source" .stet)
-  case $name in figure_time | long_message | setup_time) continue ;; esac
-  stet build "$source" -o "tmp/check_$name"
-  "tmp/check_$name"
+for source in "${1:-checks}"/*.stet; do
+  program=tmp/check_$(basename "$source" .stet)
+  stet build "$source" -o "$program"
+  "$program"
 done
