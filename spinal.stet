@@ -87,7 +87,7 @@ pub type Receiver {
   // The most that those samples could make a guess cost.
   cost_ceiling: Cost = 0,
   // How much higher that would be if none had a figure, as in a second try. It may be negative.
-  bare_excess: i128 = 0,
+  excess_without_figures: i128 = 0,
   // The levels in the window, oldest first. They're in `heard` too.
   newest: Deque<Arrival> = Deque(),
   // The position after the furthest level that has arrived.
@@ -105,8 +105,8 @@ pub type Receiver {
   claim follows_furthest(@next, @arrivals)
   claim @cost_ceiling == beam.ceiling_of_steps(@heard) and @cost_ceiling == ceiling_of(@arrivals)
   claim @figures_heard == figures_in(@arrivals)
-  claim @cost_ceiling + @bare_excess == ceiling_of(without_figures(@arrivals))
-  claim @bare_excess.abs() <= @levels_heard * (1 << 31) and costs_fit(@arrivals)
+  claim @cost_ceiling + @excess_without_figures == ceiling_of(without_figures(@arrivals))
+  claim @excess_without_figures.abs() <= @levels_heard * (1 << 31) and costs_fit(@arrivals)
   claim @levels_heard * (1 << 14) <= @cost_ceiling
 
 // Makes a receiver for a message of this many bytes. Decoding takes about `8 * limit + 200` bytes
@@ -180,7 +180,7 @@ pub fn Receiver.receive(edit self, from: Position, levels: [Level], figure: Nois
 
 // Whether every cost would still fit with one more level, in a second try too if there'd be one.
 inline fn Receiver.has_room_for(self, level: Level, noise: Noise) -> Bool {
-  would_mix = if noise == trust.unknown {
+  would_mix = if noise == trust.no_figure {
     @figures_heard > 0
   } else {
     @figures_heard < @levels_heard
@@ -188,7 +188,8 @@ inline fn Receiver.has_room_for(self, level: Level, noise: Noise) -> Bool {
 
   @cost_ceiling + beam.worst_cost(level, noise) < 1 << 62
     and (not would_mix
-      or @bare_excess + @cost_ceiling + beam.worst_cost(level, trust.unknown) < 1 << 62)
+      or @excess_without_figures + @cost_ceiling + beam.worst_cost(level, trust.no_figure)
+        < 1 << 62)
 }
 
 inline fn Receiver.hear(edit self, position: Position, level: Level, noise: Noise) {
@@ -206,10 +207,11 @@ inline fn Receiver.hear(edit self, position: Position, level: Level, noise: Nois
   @cost_ceiling += beam.worst_cost(level, noise)
   if @levels_heard == 0 or not schedule.is_before(position, @next) { @next = position +% 1 }
   @levels_heard += 1
-  if noise != trust.unknown {
+  if noise != trust.no_figure {
     @figures_heard += 1
     if trust.is_spark(level, noise) { @sparks_heard += 1 }
-    @bare_excess += beam.worst_cost(level, trust.unknown) - beam.worst_cost(level, noise)
+    @excess_without_figures += beam.worst_cost(level, trust.no_figure)
+      - beam.worst_cost(level, noise)
   }
 
   if @window is some(size) {
@@ -225,7 +227,7 @@ fn Receiver.forget(edit self) {
   @heard = List.filled(@heard.size, List<Sample>())
   @arrivals = proof_only([])
   @cost_ceiling = 0
-  @bare_excess = 0
+  @excess_without_figures = 0
   @newest.clear()
   @levels_heard = 0
   @figures_heard = 0
@@ -238,16 +240,15 @@ fn Receiver.forget(edit self) {
 // of either have a figure, and they deliver nothing, they're tried again as though none had one.
 pub fn Receiver.decode(self) -> Outcome {
   claim if result is :delivered(message) {
-    (@find_frame_in_window() else @find_frame()) is some(found)
-      and frame.is_frame_of(found, message)
+    (@run_tries_in_window() else @run_tries()) is some(found) and frame.is_frame_of(found, message)
   } else {
-    @find_frame_in_window() is none and @find_frame() is none
+    @run_tries_in_window() is none and @run_tries() is none
   }
 
   // What's delivered is one of the final guesses, and the best of those that pass. It's from the
   // window if that has any, and otherwise from all that has been heard.
-  spec recent = @attempt_on(@in_window())
-  spec whole = @attempt_on(@arrivals)
+  spec recent = @tries_on(@in_window())
+  spec whole = @tries_on(@arrivals)
   claim if result is :delivered(message) {
     recent.can_deliver(message) or whole.can_deliver(message)
   }
@@ -285,16 +286,16 @@ pub fn Receiver.decode(self) -> Outcome {
   claim terminates
 
   prove if @window is some(size) and @levels_heard <= size { @in_window() == @arrivals }
-  found = @find_frame_in_window() else @find_frame() else return :needs_more(@request())
+  found = @run_tries_in_window() else @run_tries() else return :needs_more(@request())
   proof frame.has_one_frame(found[..found.size - 4], found)
   :delivered(found[..found.size - frame.checksum_size])
 }
 
-fn Receiver.find_frame(self) -> List<u8>? { @first_try() else @second_try() }
+fn Receiver.run_tries(self) -> List<u8>? { @first_try() else @second_try() }
 
 // Sparks leave guesses tied, and the winner of a tie can happen to pass the checksum.
 fn Receiver.first_try(self) -> List<u8>? {
-  claim @attempt_on(@arrivals).first.gives(result)
+  claim @tries_on(@arrivals).first.gives(result)
   claim never panics
   claim terminates
 
@@ -306,33 +307,34 @@ fn Receiver.first_try(self) -> List<u8>? {
 // A few levels that have figures can outweigh any number that have none, so a mix is tried again
 // as though none had a figure. Then none is a spark, and they all count.
 fn Receiver.second_try(self) -> List<u8>? {
-  claim @attempt_on(@arrivals).second.gives(result)
+  claim @tries_on(@arrivals).second.gives(result)
   claim never panics
   claim terminates
 
   if not (0 < @figures_heard < @levels_heard) or @levels_heard < @fewest_levels() { return none }
-  bare = @heard.map(samples => samples.map(sample => Sample { ..sample, noise: trust.unknown }))
-  prove every step, samples in bare {
+  samples_without =
+    @heard.map(samples => samples.map(sample => Sample { ..sample, noise: trust.no_figure }))
+  prove every step, samples in samples_without {
     samples == samples_of(step, without_figures(@arrivals), @schedule)
   } by {
     filed_without_figures(@arrivals, step, @schedule)
   }
 
-  prove bare == filed(without_figures(@arrivals), @schedule)
+  prove samples_without == filed(without_figures(@arrivals), @schedule)
   proof filed_ceiling(without_figures(@arrivals), @schedule)
-  search.find_frame(bare, @limit)
+  search.find_frame(samples_without, @limit)
 }
 
 // Until a level has left the window, this would only repeat the search of all that has been heard.
-fn Receiver.find_frame_in_window(self) -> List<u8>? {
-  if @window is some(size) and @levels_heard > size { @window_alone().find_frame() } else { none }
+fn Receiver.run_tries_in_window(self) -> List<u8>? {
+  if @window is some(size) and @levels_heard > size { @window_alone().run_tries() } else { none }
 }
 
 // Returns a receiver like this one, that has no window and has heard just the levels in this one's.
 fn Receiver.window_alone(self) -> Receiver {
   claim result.arrivals == @in_window()
   claim result.heard.size == @heard.size and result.limit == @limit
-  claim result.attempt_on(result.arrivals) == @attempt_on(@in_window())
+  claim result.tries_on(result.arrivals) == @tries_on(@in_window())
   claim never panics
   claim terminates
 
@@ -373,7 +375,7 @@ spec fn Receiver.in_window(self) -> List<Arrival> {
 
 // Whether the levels in the window could deliver this message by themselves.
 spec fn Receiver.window_has(self, message: [u8]) -> Bool {
-  @attempt_on(@in_window()).can_deliver(message)
+  @tries_on(@in_window()).can_deliver(message)
 }
 
 // All that one try goes by. `levels` leaves out sparks, and `heard` has the samples of each step.
@@ -410,21 +412,21 @@ spec fn Try.gives(self, found: List<u8>?) -> Bool {
 }
 
 // The two tries that some levels get. Unless they're a mix, the second has nothing to go by.
-spec data Attempt { first: Try, second: Try }
+spec data Tries { first: Try, second: Try }
 
-spec fn Receiver.attempt_on(self, levels: [Arrival]) -> Attempt {
-  Attempt {
+spec fn Receiver.tries_on(self, levels: [Arrival]) -> Tries {
+  Tries {
     first: @try_on(levels),
     second: @try_on(if is_mix(levels) { without_figures(levels) } else { [] }),
   }
 }
 
-spec fn Attempt.can_deliver(self, message: [u8]) -> Bool {
+spec fn Tries.can_deliver(self, message: [u8]) -> Bool {
   @first.can_deliver(message) or @second.can_deliver(message)
 }
 
 // Any message from the first try comes before all those from the second.
-spec fn Attempt.prefers(self, message: [u8], other: [u8]) -> Bool {
+spec fn Tries.prefers(self, message: [u8], other: [u8]) -> Bool {
   if @first.can_deliver(other) { return @first.prefers(message, other) }
   @first.can_deliver(message) or @second.prefers(message, other)
 }

@@ -160,7 +160,7 @@ test "a receiver that starts afresh keeps its usual figure" {
   receiver.receive(0, List.filled(30, Level(32_767)))
   expect receiver.levels_heard == 30
 
-  // Without a figure, these sparks would swamp the clean levels.
+  // Without a figure, these loud levels would swamp the clean levels.
   receiver.receive(30, List.filled(100, Level(32_767)))
   receiver.receive(130, Sender("boiler").levels(130, 120))
   expect receiver.levels_heard == 220
@@ -176,14 +176,17 @@ test "a receiver that starts afresh forgets its sparks" {
   expect receiver.decode() == delivery_of("")
 }
 
-// Without its figure, a spark could cost nearly twice as much.
-fn with_room_for_bare_sparks(count: Size) -> Receiver {
-  Receiver { ..Receiver(6, limit: 4), bare_excess: (1 << 62) - 1 - count * 32_895 * 32_895 }
+// Without its figure, a loud level could cost nearly twice as much.
+fn with_room_in_second_try(count: Size) -> Receiver {
+  Receiver {
+    ..Receiver(6, limit: 4),
+    excess_without_figures: (1 << 62) - 1 - count * 32_895 * 32_895,
+  }
 }
 
 test "a receiver starts afresh rather than let a second try's cost overflow" {
   (first, last) = each<(NoiseFigure?, NoiseFigure?)>((13, none), (none, 13))
-  var receiver = with_room_for_bare_sparks(30)
+  var receiver = with_room_in_second_try(30)
   receiver.receive(0, List.filled(29, Level(32_767)), first)
   receiver.receive(29, [32_767], last)
   expect receiver.levels_heard == 30
@@ -195,7 +198,7 @@ test "a receiver starts afresh rather than let a second try's cost overflow" {
 }
 
 test "that cost doesn't matter until a level comes that has no figure" {
-  var receiver = with_room_for_bare_sparks(30)
+  var receiver = with_room_in_second_try(30)
   receiver.receive(0, List.filled(100, Level(32_767)), figure: 13)
   expect receiver.levels_heard == 100
   receiver.receive(100, [0])
@@ -209,7 +212,7 @@ test "a receiver that starts afresh empties its window, and keeps the size of it
   receiver.receive(28, [32_767])
   expect receiver.levels_heard == 1 and receiver.newest.size == 1
 
-  // The spark is the last level to leave the window.
+  // The loud level is the last level to leave the window.
   receiver.receive(1000, Sender("hot").levels(1000, 27))
   expect receiver.decode() == :needs_more(Request { from: 1027, count: 2 })
   receiver.receive(1027, Sender("hot").levels(1027, 1))

@@ -15,7 +15,7 @@ fn check(setting: Setting, most: F64) {
   })
 }
 
-// Checks the two figures that README.md gives.
+// Checks the two bounds that README.md gives.
 pub fn check_size(message_size: Size) {
   check(Setting { message_size }, most: 1.65 * F64(message_size + 4))
   check(Setting { message_size, decibels: 25 }, most: 2.45 * F64(message_size + 4))

@@ -10,13 +10,13 @@ const trials = 100
 const message_size = 32
 const window = 200
 
-type Start = good | spark_at_20 | flipped_until(Int)
+type Start = good | loud_at_20 | flipped_until(Int)
 
 data Setting { start: Start, usual_figure: NoiseFigure? = none }
 
 fn Start.heard_as(self, level: Level, position: Int) -> Level {
   match self {
-    :spark_at_20 if position == 20 => 30_000
+    :loud_at_20 if position == 20 => 30_000
     :flipped_until(end) if position < end => -level
     else => level
   }
@@ -41,6 +41,6 @@ fn check(setting: Setting, most: F64) {
 
 fn main() {
   check(Setting { start: :good }, most: 140)
-  check(Setting { start: :spark_at_20 }, most: 235)
+  check(Setting { start: :loud_at_20 }, most: 235)
   check(Setting { start: :flipped_until(1000), usual_figure: 13 }, most: 1230)
 }

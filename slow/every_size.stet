@@ -1,4 +1,4 @@
-// Checks README.md's figures for a clear signal at every size that it gives them for. This takes
+// Checks README.md's bounds for a clear signal at every size that it gives them for. This takes
 // over an hour of one core's time, so the gate doesn't run it.
 //
 //     stet build slow/every_size.stet -o tmp/every_size && tmp/every_size

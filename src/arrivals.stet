@@ -43,13 +43,13 @@ spec fn is_furthest(position: Position, arrivals: [Arrival]) -> Bool {
 // the sender's range.
 pub spec fn non_sparks(arrivals: [Arrival]) -> Int {
   arrivals.count(arrival => {
-    arrival.noise == trust.unknown
+    arrival.noise == trust.no_figure
       or -128 - 6 * arrival.noise < arrival.level < 127 + 6 * arrival.noise
   })
 }
 
 pub spec fn figures_in(arrivals: [Arrival]) -> Int {
-  arrivals.count(arrival => arrival.noise != trust.unknown)
+  arrivals.count(arrival => arrival.noise != trust.no_figure)
 }
 
 // Whether some of these levels have a figure, and some have none.
@@ -58,13 +58,13 @@ pub spec fn is_mix(arrivals: [Arrival]) -> Bool {
 
   claim result == (0 < figures_in(arrivals) < arrivals.size)
 
-  (any arrival in arrivals { arrival.noise != trust.unknown })
-    and any arrival in arrivals { arrival.noise == trust.unknown }
+  (any arrival in arrivals { arrival.noise != trust.no_figure })
+    and any arrival in arrivals { arrival.noise == trust.no_figure }
 }
 
 // The same levels at the same positions, as though none had a figure.
 pub spec fn without_figures(arrivals: [Arrival]) -> List<Arrival> {
-  arrivals.map(arrival => Arrival { ..arrival, noise: trust.unknown })
+  arrivals.map(arrival => Arrival { ..arrival, noise: trust.no_figure })
 }
 
 // The most that these levels could make a guess cost.
@@ -104,8 +104,8 @@ pub proof fn one_more(arrivals: [Arrival], next: Arrival) {
   spec all = arrivals + [next]
   claim ceiling_of(all) == ceiling_of(arrivals) + beam.worst_cost(next.level, next.noise)
   claim ceiling_of(without_figures(all))
-    == ceiling_of(without_figures(arrivals)) + beam.worst_cost(next.level, trust.unknown)
-  claim figures_in(all) == figures_in(arrivals) + if next.noise == trust.unknown { 0 } else { 1 }
+    == ceiling_of(without_figures(arrivals)) + beam.worst_cost(next.level, trust.no_figure)
+  claim figures_in(all) == figures_in(arrivals) + if next.noise == trust.no_figure { 0 } else { 1 }
 }
 
 // The levels that were sent from one step of the chain, each with the key of its own pass.
@@ -161,15 +161,15 @@ pub proof fn filed_without_figures(arrivals: [Arrival], step: Int, order: Schedu
   require 0 <= step < order.steps
   decreases arrivals.size
   claim samples_of(step, without_figures(arrivals), order)
-    == samples_of(step, arrivals, order).map(sample => Sample { ..sample, noise: trust.unknown })
+    == samples_of(step, arrivals, order).map(sample => Sample { ..sample, noise: trust.no_figure })
 
   if arrivals.last() is some(last) {
     earlier = arrivals[..arrivals.size - 1]
-    bare = Arrival { ..last, noise: trust.unknown }
+    last_without = Arrival { ..last, noise: trust.no_figure }
     filed_without_figures(earlier, step, order)
     filed_once(earlier, last, order)
-    filed_once(without_figures(earlier), bare, order)
-    prove without_figures(arrivals) == without_figures(earlier) + [bare]
+    filed_once(without_figures(earlier), last_without, order)
+    prove without_figures(arrivals) == without_figures(earlier) + [last_without]
   }
 }
 

@@ -83,12 +83,12 @@ simd fn price_branches(guesses: [Guess], samples: [Sample], edit prices: [Cost])
 
   simd512.enable()
   proof within_ceiling(samples)
-  plain_energy = energy_without_figures(samples)
-  proof if plain_energy is not none { squares_expand(samples) }
+  shared_energy = energy_without_figures(samples)
+  proof if shared_energy is not none { squares_expand(samples) }
   for parent, guess in guesses {
     var states = [State(0); chunk_values]
     for lane in 0..chunk_values { states[lane] = chain.advance(guess.state, Chunk(lane)) }
-    totals = match plain_energy {
+    totals = match shared_energy {
       some(energy) => add_cross_terms(guess.cost + energy, states, samples)
       none => add_by_trust(guess.cost, states, samples)
     }
@@ -166,10 +166,10 @@ inline fn energy_without_figures(samples: [Sample]) -> Int? {
 
   var energy = 0, all_noise = u16(0)
   for at, sample in samples {
-    invariant (all_noise == trust.unknown) == have_no_figures(samples[..at])
-    invariant if all_noise == trust.unknown { energy == energy_of(samples[..at]) }
+    invariant (all_noise == trust.no_figure) == have_no_figures(samples[..at])
+    invariant if all_noise == trust.no_figure { energy == energy_of(samples[..at]) }
 
-    proof if all_noise == trust.unknown and sample.noise == trust.unknown {
+    proof if all_noise == trust.no_figure and sample.noise == trust.no_figure {
       squares_expand(samples[..at + 1])
     }
 
@@ -177,7 +177,7 @@ inline fn energy_without_figures(samples: [Sample]) -> Int? {
     all_noise |= sample.noise
   }
 
-  if all_noise == trust.unknown { energy } else { none }
+  if all_noise == trust.no_figure { energy } else { none }
 }
 
 inline fn add_cross_terms(
@@ -292,7 +292,7 @@ proof fn one_more_sample(samples: [Sample], at: Int) {
 }
 
 spec fn have_no_figures(samples: [Sample]) -> Bool {
-  every sample in samples { sample.noise == trust.unknown }
+  every sample in samples { sample.noise == trust.no_figure }
 }
 
 spec fn energy_of(samples: [Sample]) -> Int {

@@ -1,22 +1,22 @@
 type SmallLimit = Int where 1 <= it <= 20
 type FewSteps = List<List<Sample>> where it.size <= 4
 
-fn plain_cost(sample: Sample, state: State) -> Int {
+fn model_cost(sample: Sample, state: State) -> Int {
   gap = (Int(sample.level) - chain.level(state, sample.key)).abs()
-  if sample.noise == trust.unknown { return gap.pow(2) }
+  if sample.noise == trust.no_figure { return gap.pow(2) }
   (1 << 24) / Int(sample.noise).pow(2) * min(gap, 6 * Int(sample.noise)).pow(2)
 }
 
 // Every way to continue these guesses, in order, priced one at a time.
-fn plain_branches(guesses: [Guess], samples: [Sample]) -> List<Guess> {
+fn model_branches(guesses: [Guess], samples: [Sample]) -> List<Guess> {
   guesses.flat_map(guess => List.filled_by(16, chunk => {
     state = chain.advance(guess.state, Chunk(chunk))
-    Guess { state, cost: guess.cost + samples.sum(sample => plain_cost(sample, state)) }
+    Guess { state, cost: guess.cost + samples.sum(sample => model_cost(sample, state)) }
   }))
 }
 
 fn check_step(edit beam: Beam, samples: [Sample]) {
-  branches = plain_branches(beam.guesses, samples)
+  branches = model_branches(beam.guesses, samples)
   ranked = List.filled_by(branches.size, at => u32(at)).sorted_by(at => (branches[at].cost, at))
   best = ranked.first_items(beam.limit).sorted()
   expect beam.advance(samples) == best
@@ -31,7 +31,7 @@ test "each step keeps the cheapest guesses that fit" (limit: SmallLimit, steps: 
 test "so does each step that has no figures" (limit: SmallLimit, steps: FewSteps) {
   var beam = Beam(limit)
   for samples in steps {
-    check_step(edit beam, samples.map(sample => Sample { ..sample, noise: trust.unknown }))
+    check_step(edit beam, samples.map(sample => Sample { ..sample, noise: trust.no_figure }))
   }
 }
 
@@ -49,7 +49,7 @@ test "long runs of the loudest samples are priced exactly" {
 }
 
 test "the loudest samples with no figure aren't clipped beside one that has a figure" {
-  loud = List.filled(9, Sample { key: 7, level: each(-32_768, 32_767), noise: trust.unknown })
+  loud = List.filled(9, Sample { key: 7, level: each(-32_768, 32_767), noise: trust.no_figure })
   var beam = Beam(3)
   for _ in 0..2 {
     check_step(edit beam, loud + [Sample { key: 8, level: 100, noise: 13 }])

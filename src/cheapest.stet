@@ -6,7 +6,8 @@
 
 import masks
 
-// A sum of squared distances, each weighted by how far its level is trusted.
+// A sum of squared gaps. The gap of a level that has a figure is clipped at six figures, and its
+// square is weighted by how far the level is trusted.
 pub type Cost = Int where 0 <= it < 1 << 62
 
 // Every cost below `cost` is let in, and so are the first `ties` of those that equal it.

@@ -46,8 +46,8 @@ pub spec fn comes_first(one: [Chunk], other: [Chunk]) -> Bool {
   }
 }
 
-// The squared distance from what was heard to the levels that a guess would have made, with each
-// level trusted as far as its noise deserves.
+// The sum of the squared gaps between what was heard and what a guess would have sent. If a level
+// has a figure, its gap is clipped at six figures, and is weighted by it, as `trust.cost` says.
 pub spec fn cost(guess: [Chunk], heard: [List<Sample>]) -> Int {
   opaque
 

@@ -1,5 +1,5 @@
-// One attempt at decoding: replays the chain against what was heard, and checks the guesses that
-// are left at its end.
+// One search: replays the chain against what was heard, and checks the guesses that are left at its
+// end.
 
 part proofs/search
 

@@ -4,23 +4,23 @@
 // The root mean square of a burst's noise, on the sender's scale.
 pub type Figure = u16
 
-// A figure as it counts, which is from 1 to 4,096, or else `unknown`. An optional would take a
+// A figure as it counts, which is from 1 to 4,096, or else `no_figure`. An optional would take a
 // third byte in every stored level.
 pub type Noise = u16 where it <= 4096
 
-pub const unknown: Noise = 0
+pub const no_figure: Noise = 0
 
 pub fn noise_of(figure: Figure?) -> Noise {
-  claim (result == unknown) == (figure is none)
+  claim (result == no_figure) == (figure is none)
   claim if figure is some(given) { result == min(max(given, 1), 4096) }
 
-  given = figure else return unknown
+  given = figure else return no_figure
   Noise(given.clamp(1, 4096))
 }
 
 // A spark is so far outside the sender's range that it adds the same to every guess's cost.
 pub fn is_spark(level: i16, noise: Noise) -> Bool {
-  noise != unknown and max(Int(level) - 127, -128 - Int(level)) >= 6 * Int(noise)
+  noise != no_figure and max(Int(level) - 127, -128 - Int(level)) >= 6 * Int(noise)
 }
 
 // What a level adds to a guess's cost, if it's this far from what the guess would have sent.
@@ -28,10 +28,10 @@ pub spec fn cost(gap: Int, noise: Noise) -> Int {
   opaque
 
   claim result >= 0 and (result == 0) == (gap == 0)
-  claim if noise == unknown { result == gap * gap }
-  claim noise == unknown or result <= 36 * (1 << 24)
+  claim if noise == no_figure { result == gap * gap }
+  claim noise == no_figure or result <= 36 * (1 << 24)
 
-  if noise == unknown { return gap * gap }
+  if noise == no_figure { return gap * gap }
   counted = min(gap.abs(), 6 * noise)
   (1 << 24) / (noise * noise) * (counted * counted)
 }
@@ -69,7 +69,7 @@ fn Trusts.new() -> Trusts {
 }
 
 fn trust_in(noise: Noise) -> Trust {
-  if noise == unknown { return Trust { weight: 1, reach: widest_gap } }
+  if noise == no_figure { return Trust { weight: 1, reach: widest_gap } }
   figure = u32(noise)
   Trust { weight: (1 << 24) / (figure * figure), reach: 6 * figure }
 }

@@ -24,13 +24,13 @@ test "with no noise, a message takes as many levels whatever the usual figure" {
   expect transfer.as_asked("stopcock", receiver).levels_heard == 13
 }
 
-test "sparks that have a figure count as heard, and do no harm" {
+test "sparks count as heard, and do no harm" {
   receiver = hot_after_loud(Receiver(3, usual_figure: 13))
   expect receiver.decode() == :delivered("hot")
   expect receiver.levels_heard == 1028
 }
 
-test "sparks that have no figure swamp what follows" {
+test "loud levels that have no figure swamp what follows" {
   expect hot_after_loud(Receiver(3)).decode() == :needs_more(Request { from: 1028, count: 65 })
 }
 

@@ -1,5 +1,5 @@
-// A slow, plain spinal code to compare the package with. It holds each guess as a whole list of
-// chunks, and sorts them all. It calls none of the package's code.
+// A slow model of the package, to compare it with. It holds each guess as a whole list of chunks,
+// and sorts them all. It calls none of the package's code.
 import crc
 import random
 import spinal { GuessLimit, Level, NoiseFigure, Receiver, Sender, WindowSize }
@@ -14,26 +14,26 @@ fn murmur(word: u32) -> u32 {
 }
 
 // The level that the chain generates in a pass, once it has taken in these chunks.
-fn plain_level(chunks: [u8], pass: Int) -> Int {
+fn model_level(chunks: [u8], pass: Int) -> Int {
   var state: u32 = 0, seed = u64(pass)
   for chunk in chunks { state = murmur(state +% ((u32(chunk) + 1) *% 0x9e37_79b9)) }
   i8.wrap(murmur(state ^ u32.wrap(splitmix.next(edit seed))) >> 24)
 }
 
-fn plain_chunks(message: [u8]) -> List<u8> {
+fn model_chunks(message: [u8]) -> List<u8> {
   concat([message, crc.crc32c(0, message).le_bytes()]).flat_map(byte => [byte >> 4, byte & 15])
 }
 
 // Of the spacings that give each step its own turn, this is the nearest to the golden ratio's two
 // whole neighbors. A tie goes to the lower.
-fn plain_spacing(steps: Int) -> Int {
+fn model_spacing(steps: Int) -> Int {
   golden = steps * 618_034 / 1_000_000
   allowed = List.filled_by(steps, spacing => spacing).filter(spacing => spacing.gcd(steps) == 1)
   allowed.min_by(spacing => max(golden - spacing, spacing - golden - 1)) else panic("1 is allowed")
 }
 
-fn plain_step(position: Int, steps: Int) -> Int {
-  spacing = plain_spacing(steps)
+fn model_step(position: Int, steps: Int) -> Int {
+  spacing = model_spacing(steps)
   start = Int((i128(splitmix.mix(u64(position / steps))) * steps) >> 64)
   var step = 0
   while step * spacing % steps != (start + position) % steps { step += 1 }
@@ -46,7 +46,7 @@ fn as_counted(figure: NoiseFigure) -> Int {
   if figure == 0 { 1 } else if figure > 4096 { 4096 } else { Int(figure) }
 }
 
-fn plain_cost(heard: Heard, sent: Int) -> Int {
+fn model_cost(heard: Heard, sent: Int) -> Int {
   gap = (heard.level - sent).abs()
   n = as_counted(heard.figure else return gap.pow(2))
   2.pow(24) / n.pow(2) * min(gap, 6 * n).pow(2)
@@ -57,20 +57,20 @@ fn is_spark(heard: Heard) -> Bool {
   heard.figure is some(figure) and outside >= 6 * as_counted(figure)
 }
 
-data PlainGuess { cost: Int, chunks: List<u8> }
+data ModelGuess { cost: Int, chunks: List<u8> }
 
 // Returns the message of each final guess whose checksum passes, best first.
-fn plain_decode(size: Size, limit: Size, heard: [Heard]) -> List<List<u8>> {
+fn model_try(size: Size, limit: Size, heard: [Heard]) -> List<List<u8>> {
   if heard.count(sample => not is_spark(sample)) < size + 4 { return [] }
   steps = 2 * (size + 4)
-  var guesses: List<PlainGuess> = [PlainGuess { cost: 0, chunks: [] }]
+  var guesses: List<ModelGuess> = [ModelGuess { cost: 0, chunks: [] }]
   for step in 0..steps {
-    samples = heard.filter(sample => plain_step(sample.position, steps) == step)
+    samples = heard.filter(sample => model_step(sample.position, steps) == step)
     longer = guesses.flat_map(guess => List.filled_by(16, chunk => {
       chunks = guess.chunks + [u8(chunk)]
       distance =
-        samples.sum(sample => plain_cost(sample, plain_level(chunks, sample.position / steps)))
-      PlainGuess { cost: guess.cost + distance, chunks }
+        samples.sum(sample => model_cost(sample, model_level(chunks, sample.position / steps)))
+      ModelGuess { cost: guess.cost + distance, chunks }
     }))
 
     guesses = longer.sorted_by(guess => (guess.cost, guess.chunks[..])).first_items(limit)
@@ -78,19 +78,19 @@ fn plain_decode(size: Size, limit: Size, heard: [Heard]) -> List<List<u8>> {
 
   guesses.filter_map(guess => {
     message = List.filled_by(size, at => 16 * guess.chunks[2 * at] + guess.chunks[2 * at + 1])
-    if plain_chunks(message) == guess.chunks { message } else { none }
+    if model_chunks(message) == guess.chunks { message } else { none }
   })
 }
 
 // Levels that deliver nothing get a second try without figures, if only some of them have one.
-fn plain_tries(size: Size, limit: Size, heard: [Heard]) -> List<List<u8>> {
-  passing = plain_decode(size, limit, heard)
+fn model_tries(size: Size, limit: Size, heard: [Heard]) -> List<List<u8>> {
+  passing = model_try(size, limit, heard)
   is_mix = 0 < heard.count(sample => sample.figure is none) < heard.size
   if not passing.is_empty() or not is_mix { return passing }
-  plain_decode(size, limit, heard.map(sample => Heard { ..sample, figure: none }))
+  model_try(size, limit, heard.map(sample => Heard { ..sample, figure: none }))
 }
 
-// A receiver and the plain one, which hear the same bursts.
+// A receiver and the model, which hear the same bursts.
 type Pair {
   size: Size,
   limit: Size,
@@ -116,10 +116,10 @@ fn Pair.receive(edit self, from: Int, levels: [Level], figure: NoiseFigure? = no
   }
 }
 
-// Returns the messages that the plain one holds, and expects the receiver to deliver the best.
+// Returns the messages that the model holds, and expects the receiver to deliver the best.
 fn Pair.decode(self) -> List<List<u8>> {
-  var passing = plain_tries(@size, @limit, @heard.last_items(@window else 0))
-  if passing.is_empty() { passing = plain_tries(@size, @limit, @heard) }
+  var passing = model_tries(@size, @limit, @heard.last_items(@window else 0))
+  if passing.is_empty() { passing = model_tries(@size, @limit, @heard) }
   match passing.first() {
     some(best) => expect @receiver.decode() == :delivered(best)
     none => expect @receiver.decode() is :needs_more(_)
@@ -133,9 +133,9 @@ type SmallLimit = Int where 1 <= it <= 40
 type SmallWindow = Int where 1 <= it <= 40
 type Decibels = Int where 0 <= it <= 40
 
-test "the sender agrees with the plain one" (message: List<u8>, position: u32) {
-  chunks = plain_chunks(message)
-  expected = plain_level(chunks[..plain_step(position, chunks.size) + 1], position / chunks.size)
+test "the sender agrees with the model" (message: List<u8>, position: u32) {
+  chunks = model_chunks(message)
+  expected = model_level(chunks[..model_step(position, chunks.size) + 1], position / chunks.size)
   expect Sender(message).level(position) == expected
 }
 
@@ -150,7 +150,7 @@ fn compare_transfer(message: [u8], limit: GuessLimit, take link: Air, window: Wi
   expect pair.decode().first() is some(bytes) and bytes == message
 }
 
-test "the receiver delivers exactly when the plain one does" (
+test "the receiver delivers exactly when the model does" (
   message: ShortMessage,
   limit: SmallLimit,
   decibels: Decibels,
@@ -175,7 +175,7 @@ test "they agree on scattered bursts, in any order" (
 }
 
 // These figures may be far from the truth, so the message needn't get through.
-test "they agree on bursts with any figures, which overlap and have sparks" (
+test "they agree on bursts with any figures, which overlap and have loud levels" (
   message: [u8; 2],
   limit: SmallLimit,
   seed: u16,
@@ -202,7 +202,7 @@ test "they agree on a transfer with any window" (
 }
 
 // The window often delivers one message where all that was heard would deliver the other, or none.
-test "they agree on any window, when a second sender takes over among sparks" (
+test "they agree on any window, when a second sender takes over among loud levels" (
   messages: [[u8; 2]; 2],
   limit: SmallLimit,
   window: SmallWindow,

@@ -4,7 +4,7 @@ import spinal { Level, NoiseFigure, Outcome, Position, Receiver, Request, Sender
 import ./helpers { hot_after_loud, hot_or_gas, loud }
 import ./transfer
 
-test "a window leaves sparks behind, and they still count as heard" {
+test "a window leaves loud levels behind, and they still count as heard" {
   receiver = hot_after_loud(Receiver(3, window: 28))
   expect receiver.decode() == :delivered("hot")
   expect receiver.levels_heard == 1028
@@ -14,7 +14,7 @@ test "with no window, they swamp what follows" {
   expect hot_after_loud(Receiver(3)).decode() == :needs_more(Request { from: 1028, count: 65 })
 }
 
-test "a spark holds a message back until it has left the window" {
+test "a loud level holds a message back until it has left the window" {
   var receiver = hot_after_loud(Receiver(3, window: 29))
   expect receiver.decode() == :needs_more(Request { from: 1028, count: 65 })
   receiver.receive(1028, Sender("hot").levels(1028, 1))

@@ -41,7 +41,7 @@ fn check_time(hearing: Hearing) {
   one_long = [receiver_for(times_as_long * short_size, hearing)]
   many_short = List.filled(times_as_long, receiver_for(short_size, hearing))
 
-  // A busy machine can slow either side, so this allows twice the time, and three tries.
+  // A busy machine can slow either side, so this allows twice the time, and three turns.
   for turn in 1..=3 {
     (long, as_many_short) = (time_to_decode(one_long, hearing), time_to_decode(many_short, hearing))
     if long <= as_many_short * 2 { return }

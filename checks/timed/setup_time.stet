@@ -9,7 +9,7 @@ fn check_time(message_size: Size) {
   var rng = random.new(message_size)
   message = rng.bytes(message_size)
 
-  // A busy machine can slow either side, so this allows three tries.
+  // A busy machine can slow either side, so this allows three turns.
   for turn in 1..=3 {
     start = Clock.monotonic()
     sender = Sender(message)

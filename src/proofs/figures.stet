@@ -23,25 +23,37 @@ internal proof fn order_changes_no_cost(one: Receiver, other: Receiver, guess: L
   cost_is_sum_of_arrivals(other, guess)  // The two sums have the same terms.
 }
 
-// However loud a level is, its harm is bounded if it has a figure. If it's six figures outside the
-// sender's range, it adds the same to any two rivals.
-internal proof fn a_spark_is_harmless(
+// However loud a level is, its harm is bounded if it has a figure.
+internal proof fn a_figure_bounds_the_harm(
+  before: Receiver,
+  after: Receiver,
+  level: Arrival,
+  guess: List<Chunk>,
+) {
+  require after.arrivals == before.arrivals + [level], level.noise != trust.no_figure
+  require guess.size <= before.heard.size, before.heard.size == after.heard.size
+
+  claim 0 <= plain.cost(guess, after.heard) - plain.cost(guess, before.heard) <= 36 * (1 << 24)
+
+  cost_is_sum_of_arrivals(before, guess)
+  cost_is_sum_of_arrivals(after, guess)
+}
+
+// A spark adds the same to any two rivals.
+internal proof fn a_spark_favors_no_guess(
   before: Receiver,
   after: Receiver,
   spark: Arrival,
   guess: List<Chunk>,
   rival: List<Chunk>,
 ) {
-  spec added = plain.cost(guess, after.heard) - plain.cost(guess, before.heard)
-
-  require after.arrivals == before.arrivals + [spark], spark.noise != trust.unknown
+  require after.arrivals == before.arrivals + [spark], spark.noise != trust.no_figure
+  require spark.level >= 127 + 6 * spark.noise or spark.level <= -128 - 6 * spark.noise
   require guess.size == rival.size, guess.size <= before.heard.size
   require before.heard.size == after.heard.size
 
-  claim 0 <= added <= 36 * (1 << 24)
-  claim if spark.level >= 127 + 6 * spark.noise or spark.level <= -128 - 6 * spark.noise {
-    added == plain.cost(rival, after.heard) - plain.cost(rival, before.heard)
-  }
+  claim plain.cost(guess, after.heard) - plain.cost(guess, before.heard)
+    == plain.cost(rival, after.heard) - plain.cost(rival, before.heard)
 
   cost_is_sum_of_arrivals(before, guess)
   cost_is_sum_of_arrivals(after, guess)
@@ -51,12 +63,16 @@ internal proof fn a_spark_is_harmless(
 
 // Giving figures for only some levels never costs a message. That goes for the levels in a window,
 // and for all that were heard.
-internal proof fn a_mix_holds_nothing_back(receiver: Receiver, bare: Receiver, levels: [Arrival]) {
+internal proof fn a_mix_holds_nothing_back(
+  receiver: Receiver,
+  without: Receiver,
+  levels: [Arrival],
+) {
   require levels == receiver.in_window() or levels == receiver.arrivals
   require is_mix(levels)
-  require is_like_but_for_window(bare, receiver), bare.arrivals == without_figures(levels)
+  require is_like_but_for_window(without, receiver), without.arrivals == without_figures(levels)
 
-  claim if bare.decode() is :delivered(_) { receiver.decode() is :delivered(_) }
+  claim if without.decode() is :delivered(_) { receiver.decode() is :delivered(_) }
 }
 
 // A level adds nothing to a guess that hasn't yet reached its step.

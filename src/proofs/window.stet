@@ -11,10 +11,10 @@ internal proof fn the_past_is_left_behind(receiver: Receiver, fresh: Receiver, e
     receiver.decode() is :delivered(bytes) and bytes == message
   }
 
-  attempt = receiver.attempt_on(receiver.in_window())
-  prove fresh.attempt_on(fresh.arrivals) == attempt
+  tries = receiver.tries_on(receiver.in_window())
+  prove fresh.tries_on(fresh.arrivals) == tries
   if fresh.decode() is :delivered(message) {
-    if receiver.decode() is :delivered(bytes) { only_one_is_best(attempt, message, bytes) }
+    if receiver.decode() is :delivered(bytes) { only_one_is_best(tries, message, bytes) }
   }
 }
 
@@ -27,10 +27,10 @@ internal proof fn a_window_holds_nothing_back(receiver: Receiver, without: Recei
     receiver.decode() is :delivered(bytes) and (bytes == message or receiver.window_has(bytes))
   }
 
-  attempt = receiver.attempt_on(receiver.arrivals)
+  tries = receiver.tries_on(receiver.arrivals)
   if without.decode() is :delivered(message) {
     if receiver.decode() is :delivered(bytes) and not receiver.window_has(bytes) {
-      only_one_is_best(attempt, message, bytes)
+      only_one_is_best(tries, message, bytes)
     }
   }
 }
@@ -41,11 +41,11 @@ spec fn is_like_but_for_window(without: Receiver, receiver: Receiver) -> Bool {
     and without.message_size() == receiver.message_size()
 }
 
-proof fn only_one_is_best(attempt: Attempt, one: [u8], other: [u8]) {
-  require attempt.prefers(one, other), attempt.prefers(other, one)
+proof fn only_one_is_best(tries: Tries, one: [u8], other: [u8]) {
+  require tries.prefers(one, other), tries.prefers(other, one)
   claim one == other
 
-  plain.kept_in_order(attempt.first.heard, attempt.first.limit, attempt.first.heard.size)
-  plain.kept_in_order(attempt.second.heard, attempt.second.limit, attempt.second.heard.size)
+  plain.kept_in_order(tries.first.heard, tries.first.limit, tries.first.heard.size)
+  plain.kept_in_order(tries.second.heard, tries.second.limit, tries.second.heard.size)
   frame.chunks_tell_frames_apart(frame.sealed(one), frame.sealed(other))
 }
