@@ -1,5 +1,7 @@
 // The decoder's best guesses at how a frame starts, which grow by one chunk at each step.
 
+part proofs/beam
+
 import cpu/simd512
 
 import ./chain { State }
@@ -237,13 +239,6 @@ pub spec fn distance(state: State, samples: [Sample]) -> Int {
   samples.sum(sample => trust.cost(sample.level - chain.level(state, sample.key), sample.noise))
 }
 
-spec fn cross_terms(state: State, samples: [Sample]) -> Int {
-  samples.sum(sample => {
-    sent = chain.level(state, sample.key)
-    sent * (sent - 2 * sample.level)
-  })
-}
-
 // The most that a step's samples can add to a guess's cost.
 pub spec fn ceiling(samples: [Sample]) -> Int {
   claim result >= 0
@@ -260,56 +255,4 @@ pub spec fn ceiling_of_steps(heard: [List<Sample>]) -> Int {
 // Whether these guesses' costs will still fit their type, whatever they go on to send.
 pub spec fn have_room(guesses: [Guess], samples: [Sample]) -> Bool {
   ceiling(samples) < 1 << 62 and every guess in guesses { guess.cost + ceiling(samples) < 1 << 62 }
-}
-
-pub proof fn within_ceiling(samples: [Sample]) {
-  claim every state: State { 0 <= distance(state, samples) <= ceiling(samples) }
-
-  prove every state: State {
-    every sample in samples {
-      trust.cost(sample.level - chain.level(state, sample.key), sample.noise)
-        <= worst_cost(sample.level, sample.noise)
-    }
-  } by {
-    trust.wider_costs_no_less(
-      sample.level - chain.level(state, sample.key),
-      sample.level.abs() + 128,
-      sample.noise,
-    )
-  }
-}
-
-proof fn one_more_sample(samples: [Sample], at: Int) {
-  require 0 <= at < samples.size
-  claim every state: State {
-    distance(state, samples[..at + 1])
-        == distance(state, samples[..at])
-          + trust.cost(samples[at].level - chain.level(state, samples[at].key), samples[at].noise)
-      and distance(state, samples[..at + 1]) <= ceiling(samples)
-  }
-
-  within_ceiling(samples[..at + 1])
-}
-
-spec fn have_no_figures(samples: [Sample]) -> Bool {
-  every sample in samples { sample.noise == trust.no_figure }
-}
-
-spec fn energy_of(samples: [Sample]) -> Int {
-  samples.sum(sample => Int(sample.level) * sample.level)
-}
-
-proof fn squares_expand(samples: [Sample]) {
-  require have_no_figures(samples)
-  claim 0 <= energy_of(samples) <= ceiling(samples)
-  claim every state: State {
-    distance(state, samples) == energy_of(samples) + cross_terms(state, samples)
-  }
-}
-
-proof fn cross_terms_fit(samples: [Sample], end: Int) {
-  require 0 <= end <= samples.size, have_no_figures(samples)
-  claim every state: State {
-    -ceiling(samples) <= cross_terms(state, samples[..end]) <= ceiling(samples)
-  }
 }
