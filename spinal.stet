@@ -3,7 +3,7 @@
 
 pub module
 
-part src/proofs/delivery, src/proofs/figures, src/proofs/window
+part proved, src/proofs/spinal
 
 import ./src/arrivals {
   Arrival, arrivals_of, ceiling_of, costs_fit, differs, figures_in, filed, filed_ceiling,

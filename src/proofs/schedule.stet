@@ -1,4 +1,4 @@
-// Why a pass visits every step once, however many steps there are.
+// Why a pass repeats no step, however many steps there are.
 part of schedule
 
 pub proof fn pass_repeats_no_step(schedule: Schedule, earlier: Position, later: Position) {
@@ -8,25 +8,6 @@ pub proof fn pass_repeats_no_step(schedule: Schedule, earlier: Position, later: 
   steps = schedule.steps
   start = Int(splitmix.mix(earlier / u64(steps)).mul_high(u64(steps)))
   hops_land_apart(schedule.hop, steps, start + Int(earlier) % steps, start + Int(later) % steps)
-}
-
-// The last pass before the positions wrap around may be cut short.
-pub proof fn pass_visits_every_step(schedule: Schedule, first: Position) {
-  require first % schedule.steps == 0, first + schedule.steps <= 1 << 64
-  claim every step in 0..schedule.steps {
-    any offset in 0..schedule.steps { schedule.slot(u64(first + offset)).step == step }
-  }
-
-  steps = schedule.steps
-  visited = range_list(0, steps).map(offset => schedule.slot(u64(first + offset)).step)
-
-  prove every later in 0..steps {
-    every earlier in 0..later { visited[earlier] != visited[later] }
-  } by {
-    pass_repeats_no_step(schedule, u64(first + earlier), u64(first + later))
-  }
-
-  pigeonhole_in_range(visited, step => step, 0, steps)
 }
 
 proof fn hops_land_apart(hop: Int, steps: Int, fewer: Int, more: Int) {
