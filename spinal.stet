@@ -6,18 +6,17 @@ pub module
 part proved, src/proofs/spinal
 
 import ./src/arrivals {
-  Arrival, arrivals_of, ceiling_of, costs_fit, differs, figures_in, filed, filed_ceiling,
-  filed_once, filed_without_figures, follows_furthest, is_mix, non_sparks, one_more, part_fits,
-  samples_of, without_figures,
+  Arrival, arrivals_of, costs_fit, differs, filed, filed_ceiling, filed_once, filed_without_figures,
+  follows_furthest, is_mix, non_sparks, one_more, part_fits, samples_of, without_figures,
 }
 import ./src/beam { Beam, Sample }
 import ./src/chain
-import ./src/cheapest { Cost }
 import ./src/frame { Chunk }
 import ./src/plain
 import ./src/schedule { Schedule }
 import ./src/search
-import ./src/trust { Noise }
+import ./src/totals { Totals }
+import ./src/trust
 
 // A signal level. Those that are sent run from -128 to 127, and the rest of the range leaves room
 // for noise in those that are heard.
@@ -84,30 +83,19 @@ pub type Receiver {
   arrivals: ProofOnly<List<Arrival>> = proof_only([]),
   // The samples of each step of the chain.
   heard: List<List<Sample>>,
-  // The most that those samples could make a guess cost.
-  cost_ceiling: Cost = 0,
-  // How much higher that would be if none had a figure, as in a second try. It may be negative.
-  excess_without_figures: i128 = 0,
+  totals: Totals = Totals {},
   // The levels in the window, oldest first. They're in `heard` too.
   newest: Deque<Arrival> = Deque(),
   // The position after the furthest level that has arrived.
   next: Position = 0,
   pub readonly levels_heard: Size = 0,
-  // How many of those have a figure, and how many are sparks.
-  figures_heard: Size = 0,
-  sparks_heard: Size = 0,
 } where heard.size == schedule.steps and heard.size % 2 == 0
   claim @schedule == Schedule(@heard.size)
   claim every step, samples in @heard { samples == samples_of(step, @arrivals, @schedule) }
   claim @newest.items() == @in_window()
   claim @levels_heard == @arrivals.size
-  claim @levels_heard - @sparks_heard == non_sparks(@arrivals)
   claim follows_furthest(@next, @arrivals)
-  claim @cost_ceiling == beam.ceiling_of_steps(@heard) and @cost_ceiling == ceiling_of(@arrivals)
-  claim @figures_heard == figures_in(@arrivals)
-  claim @cost_ceiling + @excess_without_figures == ceiling_of(without_figures(@arrivals))
-  claim @excess_without_figures.abs() <= @levels_heard * (1 << 31) and costs_fit(@arrivals)
-  claim @levels_heard * (1 << 14) <= @cost_ceiling
+  claim @totals.are_of(@arrivals) and costs_fit(@arrivals)
 
 // Makes a receiver for a message of this many bytes. Decoding takes about `8 * limit + 200` bytes
 // of memory for each of those, and 300 for each guess, so check a size that came from outside.
@@ -172,51 +160,32 @@ pub fn Receiver.receive(edit self, from: Position, levels: [Level], figure: Nois
     proof part_fits(so_far + [next], 0, so_far.size)
     prove (so_far + [next])[0..][..so_far.size] == so_far
     proof one_more(@arrivals, next)
-    if not @has_room_for(level, noise) { @forget() }
+    arrival = Arrival { position: from +% u64(offset), level, noise }
+    if not @totals.has_room_for(level, noise) { @forget() }
     prove costs_fit(@arrivals + [next])
-    @hear(from +% u64(offset), level, noise)
+    @hear(arrival)
   }
 }
 
-// Whether every cost would still fit with one more level, in a second try too if there'd be one.
-inline fn Receiver.has_room_for(self, level: Level, noise: Noise) -> Bool {
-  would_mix = if noise == trust.no_figure {
-    @figures_heard > 0
-  } else {
-    @figures_heard < @levels_heard
-  }
-
-  @cost_ceiling + beam.worst_cost(level, noise) < 1 << 62
-    and (not would_mix
-      or @excess_without_figures + @cost_ceiling + beam.worst_cost(level, trust.no_figure)
-        < 1 << 62)
-}
-
-inline fn Receiver.hear(edit self, position: Position, level: Level, noise: Noise) {
-  proved require costs_fit(@arrivals + [Arrival { position, level, noise }])
-  claim @arrivals == old @arrivals + [Arrival { position, level, noise }]
+inline fn Receiver.hear(edit self, arrival: Arrival) {
+  proved require costs_fit(@arrivals + [arrival])
+  claim @arrivals == old @arrivals + [arrival]
   claim @heard.size == old @heard.size and @limit == old @limit
   claim @usual_figure == old @usual_figure and @window == old @window
   claim never panics
 
+  Arrival { position, level, noise } = arrival
   slot = @schedule.slot(position)
   @heard[slot.step].push(Sample { key: chain.pass_key(slot.pass), level, noise })
-  proof one_more(@arrivals, Arrival { position, level, noise })
-  proof filed_once(@arrivals, Arrival { position, level, noise }, @schedule)
-  @arrivals = proof_only(@arrivals + [Arrival { position, level, noise }])
-  @cost_ceiling += beam.worst_cost(level, noise)
+  proof one_more(@arrivals, arrival)
+  proof filed_once(@arrivals, arrival, @schedule)
+  @arrivals = proof_only(@arrivals + [arrival])
+  @totals.add(level, noise)
   if @levels_heard == 0 or not schedule.is_before(position, @next) { @next = position +% 1 }
-  @levels_heard += 1
-  if noise != trust.no_figure {
-    @figures_heard += 1
-    if trust.is_spark(level, noise) { @sparks_heard += 1 }
-    @excess_without_figures += beam.worst_cost(level, trust.no_figure)
-      - beam.worst_cost(level, noise)
-  }
-
+  @levels_heard = @totals.levels
   if @window is some(size) {
     if @newest.size == size { @newest.pop_front() }
-    @newest.push_back(Arrival { position, level, noise })
+    @newest.push_back(arrival)
   }
 }
 
@@ -226,12 +195,9 @@ fn Receiver.forget(edit self) {
 
   @heard = List.filled(@heard.size, List<Sample>())
   @arrivals = proof_only([])
-  @cost_ceiling = 0
-  @excess_without_figures = 0
+  @totals = Totals {}
   @newest.clear()
   @levels_heard = 0
-  @figures_heard = 0
-  @sparks_heard = 0
 }
 
 // Returns the message if a guess passes its checksum, and otherwise asks for more levels. Each
@@ -300,7 +266,8 @@ fn Receiver.first_try(self) -> List<u8>? {
   claim terminates
 
   prove filed(@arrivals, @schedule) == @heard
-  if @levels_heard - @sparks_heard < @fewest_levels() { return none }
+  if @totals.levels - @totals.sparks < @fewest_levels() { return none }
+  proof filed_ceiling(@arrivals, @schedule)
   search.find_frame(@heard, @limit)
 }
 
@@ -311,7 +278,7 @@ fn Receiver.second_try(self) -> List<u8>? {
   claim never panics
   claim terminates
 
-  if not (0 < @figures_heard < @levels_heard) or @levels_heard < @fewest_levels() { return none }
+  if not @totals.is_mix() or @levels_heard < @fewest_levels() { return none }
   samples_without =
     @heard.map(samples => samples.map(sample => Sample { ..sample, noise: trust.no_figure }))
   prove every step, samples in samples_without {
@@ -350,7 +317,7 @@ fn Receiver.window_alone(self) -> Receiver {
 
     proof part_fits(@arrivals, @arrivals.size - @newest.size, at + 1)
     prove alone.arrivals + [arrival] == @arrivals[@arrivals.size - @newest.size..][..at + 1]
-    alone.hear(arrival.position, arrival.level, arrival.noise)
+    alone.hear(arrival)
   }
 
   alone

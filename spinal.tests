@@ -140,7 +140,8 @@ test "noise alone isn't taken for a message" (seed: u16) {
 // It takes over 4 billion of the loudest levels to get here, so this receiver starts near the end.
 test "a receiver starts afresh rather than let a cost overflow" {
   (loudest, gap) = each((Level(-32_768), 32_896), (Level(32_767), 32_895))
-  var receiver = Receiver { ..Receiver(6, limit: 4), cost_ceiling: (1 << 62) - 1 - 30 * gap * gap }
+  var receiver = Receiver(6, limit: 4)
+  receiver.totals.ceiling = (1 << 62) - 1 - 30 * gap * gap
   receiver.receive(0, List.filled(30, loudest))
   expect receiver.decode() == :needs_more(Request { from: 30, count: 2 })
 
@@ -152,11 +153,8 @@ test "a receiver starts afresh rather than let a cost overflow" {
 
 test "a receiver that starts afresh keeps its usual figure" {
   spark = 603_976_932
-  var receiver = Receiver {
-    ..Receiver(6, limit: 4, usual_figure: 13),
-    cost_ceiling: (1 << 62) - 1 - 30 * spark,
-  }
-
+  var receiver = Receiver(6, limit: 4, usual_figure: 13)
+  receiver.totals.ceiling = (1 << 62) - 1 - 30 * spark
   receiver.receive(0, List.filled(30, Level(32_767)))
   expect receiver.levels_heard == 30
 
@@ -170,7 +168,7 @@ test "a receiver that starts afresh keeps its usual figure" {
 test "a receiver that starts afresh forgets its sparks" {
   var receiver = Receiver(0, usual_figure: 13)
   receiver.receive(0, List.filled(10, Level(32_767)))
-  receiver.cost_ceiling = (1 << 62) - 1
+  receiver.totals.ceiling = (1 << 62) - 1
   receiver.receive(10, Sender("").levels(10, 4))
   expect receiver.levels_heard == 4
   expect receiver.decode() == delivery_of("")
@@ -178,10 +176,9 @@ test "a receiver that starts afresh forgets its sparks" {
 
 // Without its figure, a loud level could cost nearly twice as much.
 fn with_room_in_second_try(count: Size) -> Receiver {
-  Receiver {
-    ..Receiver(6, limit: 4),
-    excess_without_figures: (1 << 62) - 1 - count * 32_895 * 32_895,
-  }
+  var receiver = Receiver(6, limit: 4)
+  receiver.totals.second_ceiling = (1 << 62) - 1 - count * 32_895 * 32_895
+  receiver
 }
 
 test "a receiver starts afresh rather than let a second try's cost overflow" {
@@ -208,7 +205,7 @@ test "that cost doesn't matter until a level comes that has no figure" {
 test "a receiver that starts afresh empties its window, and keeps the size of it" {
   var receiver = Receiver(3, window: 28)
   receiver.receive(0, Sender("gas").levels(0, 28))
-  receiver.cost_ceiling = (1 << 62) - 1
+  receiver.totals.ceiling = (1 << 62) - 1
   receiver.receive(28, [32_767])
   expect receiver.levels_heard == 1 and receiver.newest.size == 1
 

@@ -73,9 +73,7 @@ pub spec fn without_figures(arrivals: [Arrival]) -> List<Arrival> {
 pub spec fn ceiling_of(arrivals: [Arrival]) -> Int {
   opaque
 
-  claim if arrivals.size <= 4_000_000_000 { result < 1 << 62 } by {
-    prove result <= 32_896 * 32_896 * arrivals.size
-  }
+  claim (1 << 14) * arrivals.size <= result <= 32_896 * 32_896 * arrivals.size
 
   arrivals.sum(arrival => beam.worst_cost(arrival.level, arrival.noise))
 }
