@@ -37,21 +37,21 @@ internal proof fn pass_visits_every_step(order: Schedule, first: Position) {
 
 // A guess costs the sum of what each level adds, with the figure that it came with.
 internal proof fn cost_is_sum_of_arrivals(receiver: Receiver, guess: List<Chunk>) {
-  require guess.size <= receiver.heard.size
+  require guess.size <= receiver.ledger.heard.size
   decreases guess.size
-  claim plain.cost(guess, receiver.heard)
-    == receiver.arrivals.sum(arrival => added_by(arrival, guess, receiver.schedule))
+  claim plain.cost(guess, receiver.ledger.heard)
+    == receiver.arrivals().sum(arrival => added_by(arrival, guess, receiver.ledger.schedule))
 
   if guess.size > 0 {
     cost_is_sum_of_arrivals(receiver, guess[..guess.size - 1])
-    last_step_adds(receiver.arrivals, guess, receiver.schedule)
+    last_step_adds(receiver.arrivals(), guess, receiver.ledger.schedule)
   }
 }
 
 internal proof fn order_changes_no_cost(one: Receiver, other: Receiver, guess: List<Chunk>) {
-  require guess.size <= one.heard.size, one.heard.size == other.heard.size
-  require is_permutation(one.arrivals, other.arrivals)
-  claim plain.cost(guess, one.heard) == plain.cost(guess, other.heard)
+  require guess.size <= one.ledger.heard.size, one.ledger.heard.size == other.ledger.heard.size
+  require is_permutation(one.arrivals(), other.arrivals())
+  claim plain.cost(guess, one.ledger.heard) == plain.cost(guess, other.ledger.heard)
 
   cost_is_sum_of_arrivals(one, guess)
   cost_is_sum_of_arrivals(other, guess)  // The two sums have the same terms.
@@ -64,10 +64,13 @@ internal proof fn a_figure_bounds_the_harm(
   level: Arrival,
   guess: List<Chunk>,
 ) {
-  require after.arrivals == before.arrivals + [level], level.noise != trust.no_figure
-  require guess.size <= before.heard.size, before.heard.size == after.heard.size
+  require after.arrivals() == before.arrivals() + [level], level.noise != trust.no_figure
+  require guess.size <= before.ledger.heard.size,
+    before.ledger.heard.size == after.ledger.heard.size
 
-  claim 0 <= plain.cost(guess, after.heard) - plain.cost(guess, before.heard) <= 36 * (1 << 24)
+  claim 0
+    <= plain.cost(guess, after.ledger.heard) - plain.cost(guess, before.ledger.heard)
+    <= 36 * (1 << 24)
 
   cost_is_sum_of_arrivals(before, guess)
   cost_is_sum_of_arrivals(after, guess)
@@ -81,13 +84,13 @@ internal proof fn a_spark_favors_no_guess(
   guess: List<Chunk>,
   rival: List<Chunk>,
 ) {
-  require after.arrivals == before.arrivals + [spark], spark.noise != trust.no_figure
+  require after.arrivals() == before.arrivals() + [spark], spark.noise != trust.no_figure
   require spark.level >= 127 + 6 * spark.noise or spark.level <= -128 - 6 * spark.noise
-  require guess.size == rival.size, guess.size <= before.heard.size
-  require before.heard.size == after.heard.size
+  require guess.size == rival.size, guess.size <= before.ledger.heard.size
+  require before.ledger.heard.size == after.ledger.heard.size
 
-  claim plain.cost(guess, after.heard) - plain.cost(guess, before.heard)
-    == plain.cost(rival, after.heard) - plain.cost(rival, before.heard)
+  claim plain.cost(guess, after.ledger.heard) - plain.cost(guess, before.ledger.heard)
+    == plain.cost(rival, after.ledger.heard) - plain.cost(rival, before.ledger.heard)
 
   cost_is_sum_of_arrivals(before, guess)
   cost_is_sum_of_arrivals(after, guess)
@@ -108,33 +111,33 @@ spec fn added_by(arrival: Arrival, guess: [Chunk], order: Schedule) -> Int {
 // Once the levels in the window are enough, nothing that came before them holds the message back or
 // changes it.
 internal proof fn the_past_is_left_behind(receiver: Receiver, fresh: Receiver, earlier: [Arrival]) {
-  require is_like_but_for_window(fresh, receiver), receiver.arrivals == earlier + fresh.arrivals
+  require is_like_but_for_window(fresh, receiver), receiver.arrivals() == earlier + fresh.arrivals()
   require receiver.window is some(size) and fresh.levels_heard == min(size, receiver.levels_heard)
 
   claim if fresh.decode() is :delivered(message) {
     receiver.decode() is :delivered(bytes) and bytes == message
   }
 
-  tries = receiver.tries_on(receiver.in_window())
-  prove fresh.tries_on(fresh.arrivals) == tries
+  both = receiver.tries_on(receiver.in_window())
+  prove fresh.tries_on(fresh.arrivals()) == both
   if fresh.decode() is :delivered(message) {
-    if receiver.decode() is :delivered(bytes) { only_one_is_best(tries, message, bytes) }
+    if receiver.decode() is :delivered(bytes) { only_one_is_best(both, message, bytes) }
   }
 }
 
 // However small a window is, a message comes no later than it would without one. It's the same
 // message, unless the window has its own.
 internal proof fn a_window_holds_nothing_back(receiver: Receiver, without: Receiver) {
-  require is_like_but_for_window(without, receiver), without.arrivals == receiver.arrivals
+  require is_like_but_for_window(without, receiver), without.arrivals() == receiver.arrivals()
 
   claim if without.decode() is :delivered(message) {
     receiver.decode() is :delivered(bytes) and (bytes == message or receiver.window_has(bytes))
   }
 
-  tries = receiver.tries_on(receiver.arrivals)
+  both = receiver.tries_on(receiver.arrivals())
   if without.decode() is :delivered(message) {
     if receiver.decode() is :delivered(bytes) and not receiver.window_has(bytes) {
-      only_one_is_best(tries, message, bytes)
+      only_one_is_best(both, message, bytes)
     }
   }
 }
@@ -146,11 +149,17 @@ internal proof fn a_mix_holds_nothing_back(
   without: Receiver,
   levels: [Arrival],
 ) {
-  require levels == receiver.in_window() or levels == receiver.arrivals
+  require levels == receiver.in_window() or levels == receiver.arrivals()
   require is_mix(levels)
-  require is_like_but_for_window(without, receiver), without.arrivals == without_figures(levels)
+  require is_like_but_for_window(without, receiver),
+    without.arrivals() == arrivals.without_figures(levels)
 
   claim if without.decode() is :delivered(_) { receiver.decode() is :delivered(_) }
+}
+
+// Whether the levels in the window could deliver this message by themselves.
+spec fn Receiver.window_has(self, message: [u8]) -> Bool {
+  @tries_on(@in_window()).can_deliver(message)
 }
 
 spec fn is_like_but_for_window(without: Receiver, receiver: Receiver) -> Bool {
@@ -168,14 +177,15 @@ spec fn is_like_but_for_window(without: Receiver, receiver: Receiver) -> Bool {
 pub proof fn nearest_is_delivered(receiver: Receiver, message: List<u8>) {
   spec chunks = frame.chunks_for(message)
 
-  require message.size == receiver.message_size(), non_sparks(receiver.arrivals) >= message.size + 4
-  require every steps in 0..=chunks.size { is_nearest(chunks[..steps], receiver.heard) }
+  require message.size == receiver.message_size(),
+    arrivals.non_sparks(receiver.arrivals()) >= message.size + 4
+  require every steps in 0..=chunks.size { is_nearest(chunks[..steps], receiver.ledger.heard) }
 
   claim receiver.decode() is :delivered(bytes) and (bytes == message or receiver.window_has(bytes))
 
-  nearest_is_kept(chunks, receiver.heard, receiver.limit, chunks.size)
-  prove receiver.try_on(receiver.arrivals).heard == receiver.heard
-  prove receiver.try_on(receiver.arrivals).can_deliver(message)
+  nearest_is_kept(chunks, receiver.ledger.heard, receiver.limit, chunks.size)
+  prove receiver.tries_on(receiver.arrivals()).first.heard == receiver.ledger.heard
+  prove receiver.tries_on(receiver.arrivals()).first.can_deliver(message)
   if receiver.decode() is :delivered(bytes) and not receiver.window_has(bytes) {
     prove frame.chunks_for(bytes) == chunks
     frame.chunks_tell_frames_apart(frame.sealed(bytes), frame.sealed(message))
@@ -189,23 +199,29 @@ pub proof fn clean_signal_is_delivered(receiver: Receiver, message: List<u8>, se
 
   require Sender(message) returns _, identical(Sender(message), sender)
   require message.size == receiver.message_size(), receiver.levels_heard >= message.size + 4
-  require every arrival in receiver.arrivals { arrival.level == sender.level(arrival.position) }
+  require every arrival in receiver.arrivals() { arrival.level == sender.level(arrival.position) }
   require every step in 0..chunks.size { receiver.pins_down(chunks, step) }
 
   claim receiver.decode() is :delivered(bytes) and (bytes == message or receiver.window_has(bytes))
 
-  prove every step in 0..chunks.size { only_fit(chunks, receiver.heard, step) } by {
+  prove every step in 0..chunks.size { only_fit(chunks, receiver.ledger.heard, step) } by {
     state = chain.state_after(chunks[..step + 1])
-    prove every arrival in receiver.arrivals {
-      not differs(arrival, step, state, receiver.schedule)
+    prove every arrival in receiver.arrivals() {
+      not arrivals.differs(arrival, step, state, receiver.ledger.schedule)
     }
 
-    arrivals.no_distance_unless_one_differs(receiver.arrivals, step, state, receiver.schedule)
-    prove receiver.heard[step] == samples_of(step, receiver.arrivals, receiver.schedule)
+    arrivals.no_distance_unless_one_differs(
+      receiver.arrivals(),
+      step,
+      state,
+      receiver.ledger.schedule,
+    )
+    prove receiver.ledger.heard[step]
+      == arrivals.samples_of(step, receiver.arrivals(), receiver.ledger.schedule)
   }
 
-  prove every steps in 0..=chunks.size { is_nearest(chunks[..steps], receiver.heard) } by {
-    only_fit_is_nearest(chunks, receiver.heard, steps)
+  prove every steps in 0..=chunks.size { is_nearest(chunks[..steps], receiver.ledger.heard) } by {
+    only_fit_is_nearest(chunks, receiver.ledger.heard, steps)
   }
 
   nearest_is_delivered(receiver, message)
@@ -217,7 +233,8 @@ spec fn Receiver.pins_down(self, chunks: [Chunk], step: Int) -> Bool {
 
   every chunk in 0..16 {
     wrong = chain.state_after(chunks[..step] + [Chunk(chunk)])
-    chunk == chunks[step] or any arrival in @arrivals { differs(arrival, step, wrong, @schedule) }
+    chunk == chunks[step]
+      or any arrival in @arrivals() { arrivals.differs(arrival, step, wrong, @ledger.schedule) }
   }
 }
 

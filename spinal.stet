@@ -5,17 +5,15 @@ pub module
 
 part proved, src/proofs/spinal
 
-import ./src/arrivals {
-  Arrival, arrivals_of, costs_fit, differs, filed, filed_ceiling, filed_once, filed_without_figures,
-  follows_furthest, is_mix, non_sparks, one_more, part_fits, samples_of, without_figures,
-}
+import ./src/arrivals { Arrival, arrivals_of, follows_furthest, is_mix, keeps_newest }
 import ./src/beam { Beam, Sample }
 import ./src/chain
 import ./src/frame { Chunk }
+import ./src/ledger { Ledger }
 import ./src/plain
 import ./src/schedule { Schedule }
 import ./src/search
-import ./src/totals { Totals }
+import ./src/tries
 import ./src/trust
 
 // A signal level. Those that are sent run from -128 to 127, and the rest of the range leaves room
@@ -78,24 +76,18 @@ pub type Receiver {
   limit: GuessLimit,
   usual_figure: NoiseFigure?,
   window: WindowSize? = none,
-  schedule: Schedule,
-  // All that has been heard, in order. This is only for claims, and takes no memory.
-  arrivals: ProofOnly<List<Arrival>> = proof_only([]),
-  // The samples of each step of the chain.
-  heard: List<List<Sample>>,
-  totals: Totals = Totals {},
-  // The levels in the window, oldest first. They're in `heard` too.
+  // All that has been heard.
+  ledger: Ledger,
+  // The levels in the window, oldest first. They're in the ledger too.
   newest: Deque<Arrival> = Deque(),
   // The position after the furthest level that has arrived.
   next: Position = 0,
   pub readonly levels_heard: Size = 0,
-} where heard.size == schedule.steps and heard.size % 2 == 0
-  claim @schedule == Schedule(@heard.size)
-  claim every step, samples in @heard { samples == samples_of(step, @arrivals, @schedule) }
+}
+  claim @message_size() >= 0 and @ledger.schedule == Schedule(@ledger.heard.size)
   claim @newest.items() == @in_window()
-  claim @levels_heard == @arrivals.size
-  claim follows_furthest(@next, @arrivals)
-  claim @totals.are_of(@arrivals) and costs_fit(@arrivals)
+  claim follows_furthest(@next, @arrivals())
+  claim @levels_heard == @arrivals().size
 
 // Makes a receiver for a message of this many bytes. Decoding takes about `8 * limit + 200` bytes
 // of memory for each of those, and 300 for each guess, so check a size that came from outside.
@@ -113,16 +105,10 @@ pub fn Receiver.new(
 ) -> Receiver {
   claim result.message_size() == message_size and result.limit == limit
   claim result.usual_figure == usual_figure and result.window == window
-  claim result.arrivals.is_empty()
+  claim result.arrivals().is_empty()
 
-  steps = frame.chunk_count(message_size)
-  Receiver {
-    limit,
-    usual_figure,
-    window,
-    schedule: Schedule(steps),
-    heard: List.filled(steps, List<Sample>()),
-  }
+  order = Schedule(frame.chunk_count(message_size))
+  Receiver { limit, usual_figure, window, ledger: Ledger(order) }
 }
 
 // Takes in a burst of levels, the first of which was sent at position `from`. They have to be on
@@ -138,66 +124,42 @@ pub fn Receiver.new(
 // afresh. That takes over 4 billion levels, even if all are as loud as can be.
 pub fn Receiver.receive(edit self, from: Position, levels: [Level], figure: NoiseFigure? = none) {
   spec burst = arrivals_of(from, levels, figure else old @usual_figure)
-  spec all = old @arrivals + burst
-  claim if all.size <= 4_000_000_000 or costs_fit(all) { @arrivals == all }
-  claim @arrivals.size <= all.size and @arrivals == all[all.size - @arrivals.size..]
-  claim @message_size() == (old self).message_size() and @limit == old @limit
-  claim @usual_figure == old @usual_figure and @window == old @window
+  claim keeps_newest(@arrivals(), (old self).arrivals() + burst)
+  claim @has_settings_of(old self)
   claim never panics
   claim terminates
 
   noise = trust.noise_of(figure else @usual_figure)
   for offset, level in levels {
-    spec so_far = old @arrivals + burst[..offset]
+    spec so_far = (old self).arrivals() + burst[..offset]
 
-    invariant if costs_fit(so_far) { @arrivals == so_far }
+    invariant keeps_newest(@arrivals(), so_far) and @has_settings_of(old self)
 
-    // Even after starting afresh, what's kept is the newest, which the window relies on.
-    invariant @arrivals.size <= so_far.size and @arrivals == so_far[so_far.size - @arrivals.size..]
-
-    spec next = Arrival { position: from +% u64(offset), level, noise }
-    prove old @arrivals + burst[..offset + 1] == so_far + [next]
-    proof part_fits(so_far + [next], 0, so_far.size)
-    prove (so_far + [next])[0..][..so_far.size] == so_far
-    proof one_more(@arrivals, next)
-    arrival = Arrival { position: from +% u64(offset), level, noise }
-    if not @totals.has_room_for(level, noise) { @forget() }
-    prove costs_fit(@arrivals + [next])
-    @hear(arrival)
+    proof arrivals.still_keeps_newest(@arrivals(), so_far, burst[offset])
+    prove (old self).arrivals() + burst[..offset + 1] == so_far + [burst[offset]]
+    @hear(Arrival { position: from +% u64(offset), level, noise })
   }
 }
 
 inline fn Receiver.hear(edit self, arrival: Arrival) {
-  proved require costs_fit(@arrivals + [arrival])
-  claim @arrivals == old @arrivals + [arrival]
-  claim @heard.size == old @heard.size and @limit == old @limit
-  claim @usual_figure == old @usual_figure and @window == old @window
+  claim @arrivals() == arrivals.after_hearing((old self).arrivals(), arrival)
+  claim @has_settings_of(old self)
   claim never panics
 
-  Arrival { position, level, noise } = arrival
-  slot = @schedule.slot(position)
-  @heard[slot.step].push(Sample { key: chain.pass_key(slot.pass), level, noise })
-  proof one_more(@arrivals, arrival)
-  proof filed_once(@arrivals, arrival, @schedule)
-  @arrivals = proof_only(@arrivals + [arrival])
-  @totals.add(level, noise)
-  if @levels_heard == 0 or not schedule.is_before(position, @next) { @next = position +% 1 }
-  @levels_heard = @totals.levels
+  if not @ledger.has_room_for(arrival) {
+    self = Receiver(@message_size(), @limit, @usual_figure, @window)
+  }
+
+  if @ledger.totals.levels == 0 or not schedule.is_before(arrival.position, @next) {
+    @next = arrival.position +% 1
+  }
+
+  @ledger.add(arrival)
+  @levels_heard = @ledger.totals.levels
   if @window is some(size) {
     if @newest.size == size { @newest.pop_front() }
     @newest.push_back(arrival)
   }
-}
-
-fn Receiver.forget(edit self) {
-  claim @arrivals.is_empty() and @heard.size == old @heard.size and @limit == old @limit
-  claim @usual_figure == old @usual_figure and @window == old @window
-
-  @heard = List.filled(@heard.size, List<Sample>())
-  @arrivals = proof_only([])
-  @totals = Totals {}
-  @newest.clear()
-  @levels_heard = 0
 }
 
 // Returns the message if a guess passes its checksum, and otherwise asks for more levels. Each
@@ -206,15 +168,15 @@ fn Receiver.forget(edit self) {
 // of either have a figure, and they deliver nothing, they're tried again as though none had one.
 pub fn Receiver.decode(self) -> Outcome {
   claim if result is :delivered(message) {
-    (@run_tries_in_window() else @run_tries()) is some(found) and frame.is_frame_of(found, message)
+    (@try_window() else @try_all()) is some(found) and frame.is_frame_of(found, message)
   } else {
-    @run_tries_in_window() is none and @run_tries() is none
+    @try_window() is none and @try_all() is none
   }
 
   // What's delivered is one of the final guesses, and the best of those that pass. It's from the
   // window if that has any, and otherwise from all that has been heard.
   spec recent = @tries_on(@in_window())
-  spec whole = @tries_on(@arrivals)
+  spec whole = @tries_on(@arrivals())
   claim if result is :delivered(message) {
     recent.can_deliver(message) or whole.can_deliver(message)
   }
@@ -235,165 +197,60 @@ pub fn Receiver.decode(self) -> Outcome {
   // No message is made up from sparks, which say nothing about what was sent. Only a mix gets a
   // second try, where no level is a spark.
   claim if result is :delivered(message) {
-    non_sparks(@arrivals) >= message.size + 4
-      or (is_mix(@arrivals) and @levels_heard >= message.size + 4)
+    arrivals.non_sparks(@arrivals()) >= message.size + 4
+      or (is_mix(@arrivals()) and @levels_heard >= message.size + 4)
   }
 
   // Whatever it does to get there, it only ever has one beam at a time, with the caller's limit. A
   // beam ends with the search that made it, and a search is only counted once it has ended.
   claim before Beam.new(limit) { limit == @limit }
   claim before Beam.new(_) { Beam.new.calls.size <= search.find_frame.calls.size }
-  spec tries = if is_mix(@arrivals) { 2 } else { 1 }
-  claim Beam.new.calls.size <= if @window is none { tries } else { 2 * tries }
+  spec searches = if is_mix(@arrivals()) { 2 } else { 1 }
+  claim Beam.new.calls.size <= if @window is none { searches } else { 2 * searches }
 
   claim if result is :needs_more(request) { request.count >= 1 }
-  claim if result is :needs_more(request) { follows_furthest(request.from, @arrivals) }
+  claim if result is :needs_more(request) { follows_furthest(request.from, @arrivals()) }
   claim never panics
   claim terminates
 
-  prove if @window is some(size) and @levels_heard <= size { @in_window() == @arrivals }
-  found = @run_tries_in_window() else @run_tries() else return :needs_more(@request())
+  prove if @window is some(size) and @levels_heard <= size { @in_window() == @arrivals() }
+  found = @try_window() else @try_all() else return :needs_more(@request())
   proof frame.has_one_frame(found[..found.size - 4], found)
   :delivered(found[..found.size - frame.checksum_size])
 }
 
-fn Receiver.run_tries(self) -> List<u8>? { @first_try() else @second_try() }
-
-// Sparks leave guesses tied, and the winner of a tie can happen to pass the checksum.
-fn Receiver.first_try(self) -> List<u8>? {
-  claim @tries_on(@arrivals).first.gives(result)
-  claim never panics
-  claim terminates
-
-  prove filed(@arrivals, @schedule) == @heard
-  if @totals.levels - @totals.sparks < @fewest_levels() { return none }
-  proof filed_ceiling(@arrivals, @schedule)
-  search.find_frame(@heard, @limit)
+// Until a level has left the window, this would only repeat the tries of all that has been heard.
+fn Receiver.try_window(self) -> List<u8>? {
+  size = try @window
+  if @levels_heard > size { tries.run(@ledger.of_newest(@newest), @limit) } else { none }
 }
 
-// A few levels that have figures can outweigh any number that have none, so a mix is tried again
-// as though none had a figure. Then none is a spark, and they all count.
-fn Receiver.second_try(self) -> List<u8>? {
-  claim @tries_on(@arrivals).second.gives(result)
-  claim never panics
-  claim terminates
-
-  if not @totals.is_mix() or @levels_heard < @fewest_levels() { return none }
-  samples_without =
-    @heard.map(samples => samples.map(sample => Sample { ..sample, noise: trust.no_figure }))
-  prove every step, samples in samples_without {
-    samples == samples_of(step, without_figures(@arrivals), @schedule)
-  } by {
-    filed_without_figures(@arrivals, step, @schedule)
-  }
-
-  prove samples_without == filed(without_figures(@arrivals), @schedule)
-  proof filed_ceiling(without_figures(@arrivals), @schedule)
-  search.find_frame(samples_without, @limit)
-}
-
-// Until a level has left the window, this would only repeat the search of all that has been heard.
-fn Receiver.run_tries_in_window(self) -> List<u8>? {
-  if @window is some(size) and @levels_heard > size { @window_alone().run_tries() } else { none }
-}
-
-// Returns a receiver like this one, that has no window and has heard just the levels in this one's.
-fn Receiver.window_alone(self) -> Receiver {
-  claim result.arrivals == @in_window()
-  claim result.heard.size == @heard.size and result.limit == @limit
-  claim result.tries_on(result.arrivals) == @tries_on(@in_window())
-  claim never panics
-  claim terminates
-
-  var alone = Receiver {
-    limit: @limit,
-    usual_figure: @usual_figure,
-    schedule: @schedule,
-    heard: List.filled(@heard.size, List<Sample>()),
-  }
-
-  for at, arrival in @newest {
-    invariant alone.arrivals == @in_window()[..at]
-
-    proof part_fits(@arrivals, @arrivals.size - @newest.size, at + 1)
-    prove alone.arrivals + [arrival] == @arrivals[@arrivals.size - @newest.size..][..at + 1]
-    alone.hear(arrival)
-  }
-
-  alone
-}
-
-// A level carries at most a byte, so fewer than this can't determine a frame.
-fn Receiver.fewest_levels(self) -> Size { @heard.size / 2 }
+fn Receiver.try_all(self) -> List<u8>? { tries.run(@ledger, @limit) }
 
 // Requests grow with what has been heard, so that a weak signal doesn't take thousands of attempts.
 fn Receiver.request(self) -> Request {
-  Request { from: @next, count: max(@fewest_levels() - @levels_heard, @levels_heard.ceil_div(16)) }
+  count = max(@ledger.fewest_levels() - @levels_heard, @levels_heard.ceil_div(16))
+  Request { from: @next, count }
 }
+
+fn Receiver.message_size(self) -> Int { @ledger.heard.size / 2 - frame.checksum_size }
 
 // The rest is only for claims.
 
-spec fn Receiver.message_size(self) -> Int { @heard.size / 2 - frame.checksum_size }
+spec fn Receiver.has_settings_of(self, other: Receiver) -> Bool {
+  @message_size() == other.message_size()
+    and @limit == other.limit
+    and @usual_figure == other.usual_figure
+    and @window == other.window
+}
+
+spec fn Receiver.arrivals(self) -> List<Arrival> { @ledger.arrivals }
 
 // The newest levels, as many as the window holds. With no window, there are none.
 spec fn Receiver.in_window(self) -> List<Arrival> {
-  @arrivals[max(@arrivals.size - (@window else 0), 0)..]
+  @arrivals()[max(@arrivals().size - (@window else 0), 0)..]
 }
 
-// Whether the levels in the window could deliver this message by themselves.
-spec fn Receiver.window_has(self, message: [u8]) -> Bool {
-  @tries_on(@in_window()).can_deliver(message)
-}
-
-// All that one try goes by. `levels` leaves out sparks, and `heard` has the samples of each step.
-spec data Try { levels: Int, heard: List<List<Sample>>, limit: Int }
-
-spec fn Receiver.try_on(self, levels: [Arrival]) -> Try {
-  Try { levels: non_sparks(levels), heard: filed(levels, @schedule), limit: @limit }
-}
-
-// Whether there are enough levels to try, and this message, with its checksum, is among the guesses
-// that are kept to the end.
-spec fn Try.can_deliver(self, message: [u8]) -> Bool {
-  message.size == @heard.size / 2 - frame.checksum_size
-    and @levels >= message.size + 4
-    and plain.kept(@heard, @limit, @heard.size).has(frame.chunks_for(message))
-}
-
-// Whether this message can be delivered, and the other one doesn't beat it.
-spec fn Try.prefers(self, message: [u8], other: [u8]) -> Bool {
-  @can_deliver(message)
-    and not plain.beats(frame.chunks_for(other), frame.chunks_for(message), @heard)
-}
-
-// Whether this is the frame of the best message that can be delivered, or none if none can.
-spec fn Try.gives(self, found: List<u8>?) -> Bool {
-  (if found is some(bytes) {
-    frame.passes(bytes) and @can_deliver(bytes[..bytes.size - 4])
-  })
-    and every other: List<u8> {
-      if @can_deliver(other) {
-        found is some(bytes) and @prefers(bytes[..bytes.size - 4], other)
-      }
-    }
-}
-
-// The two tries that some levels get. Unless they're a mix, the second has nothing to go by.
-spec data Tries { first: Try, second: Try }
-
-spec fn Receiver.tries_on(self, levels: [Arrival]) -> Tries {
-  Tries {
-    first: @try_on(levels),
-    second: @try_on(if is_mix(levels) { without_figures(levels) } else { [] }),
-  }
-}
-
-spec fn Tries.can_deliver(self, message: [u8]) -> Bool {
-  @first.can_deliver(message) or @second.can_deliver(message)
-}
-
-// Any message from the first try comes before all those from the second.
-spec fn Tries.prefers(self, message: [u8], other: [u8]) -> Bool {
-  if @first.can_deliver(other) { return @first.prefers(message, other) }
-  @first.can_deliver(message) or @second.prefers(message, other)
+spec fn Receiver.tries_on(self, levels: [Arrival]) -> plain.Tries {
+  plain.tries_on(levels, @ledger.schedule, @limit)
 }

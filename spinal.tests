@@ -141,7 +141,7 @@ test "noise alone isn't taken for a message" (seed: u16) {
 test "a receiver starts afresh rather than let a cost overflow" {
   (loudest, gap) = each((Level(-32_768), 32_896), (Level(32_767), 32_895))
   var receiver = Receiver(6, limit: 4)
-  receiver.totals.ceiling = (1 << 62) - 1 - 30 * gap * gap
+  ledger.leave_room(edit receiver.ledger, 30 * gap * gap)
   receiver.receive(0, List.filled(30, loudest))
   expect receiver.decode() == :needs_more(Request { from: 30, count: 2 })
 
@@ -154,7 +154,7 @@ test "a receiver starts afresh rather than let a cost overflow" {
 test "a receiver that starts afresh keeps its usual figure" {
   spark = 603_976_932
   var receiver = Receiver(6, limit: 4, usual_figure: 13)
-  receiver.totals.ceiling = (1 << 62) - 1 - 30 * spark
+  ledger.leave_room(edit receiver.ledger, 30 * spark)
   receiver.receive(0, List.filled(30, Level(32_767)))
   expect receiver.levels_heard == 30
 
@@ -168,7 +168,7 @@ test "a receiver that starts afresh keeps its usual figure" {
 test "a receiver that starts afresh forgets its sparks" {
   var receiver = Receiver(0, usual_figure: 13)
   receiver.receive(0, List.filled(10, Level(32_767)))
-  receiver.totals.ceiling = (1 << 62) - 1
+  ledger.leave_room(edit receiver.ledger, 0)
   receiver.receive(10, Sender("").levels(10, 4))
   expect receiver.levels_heard == 4
   expect receiver.decode() == delivery_of("")
@@ -177,7 +177,7 @@ test "a receiver that starts afresh forgets its sparks" {
 // Without its figure, a loud level could cost nearly twice as much.
 fn with_room_in_second_try(count: Size) -> Receiver {
   var receiver = Receiver(6, limit: 4)
-  receiver.totals.second_ceiling = (1 << 62) - 1 - count * 32_895 * 32_895
+  ledger.leave_room_in_second_try(edit receiver.ledger, count * 32_895 * 32_895)
   receiver
 }
 
@@ -205,7 +205,7 @@ test "that cost doesn't matter until a level comes that has no figure" {
 test "a receiver that starts afresh empties its window, and keeps the size of it" {
   var receiver = Receiver(3, window: 28)
   receiver.receive(0, Sender("gas").levels(0, 28))
-  receiver.totals.ceiling = (1 << 62) - 1
+  ledger.leave_room(edit receiver.ledger, 0)
   receiver.receive(28, [32_767])
   expect receiver.levels_heard == 1 and receiver.newest.size == 1
 

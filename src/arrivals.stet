@@ -86,6 +86,19 @@ pub spec fn costs_fit(arrivals: [Arrival]) -> Bool {
     and (not is_mix(arrivals) or ceiling_of(without_figures(arrivals)) < 1 << 62)
 }
 
+// What's kept after one more level. If a cost could no longer fit, that's just the new one.
+pub spec fn after_hearing(kept: [Arrival], next: Arrival) -> List<Arrival> {
+  if costs_fit(kept + [next]) { kept + [next] } else { [next] }
+}
+
+// Whether what's kept is the newest of these levels, and is all of them if their costs fit, as
+// those of 4 billion always do.
+pub spec fn keeps_newest(kept: [Arrival], all: [Arrival]) -> Bool {
+  kept.size <= all.size
+    and kept == all[all.size - kept.size..]
+    and if all.size <= 4_000_000_000 or costs_fit(all) { kept == all }
+}
+
 // The levels that were sent from one step of the chain, each with the key of its own pass.
 pub spec fn samples_of(step: Int, arrivals: [Arrival], order: Schedule) -> List<Sample> {
   opaque

@@ -4,10 +4,12 @@
 
 part proofs/plain
 
+import ./arrivals { Arrival, filed, is_mix, non_sparks, without_figures }
 import ./beam { Branch, Guess, Sample }
 import ./chain { State }
 import ./cheapest { Cost }
 import ./frame { Chunk }
+import ./schedule { Schedule }
 
 // The guesses that are held after some steps, in dictionary order. A guess is kept exactly when
 // fewer than `limit` of its rivals beat it.
@@ -56,4 +58,56 @@ pub spec fn cost(guess: [Chunk], heard: [List<Sample>]) -> Int {
   if guess.is_empty() or guess.size > heard.size { return 0 }
   step = guess.size - 1
   cost(guess[..step], heard) + beam.distance(chain.state_after(guess), heard[step])
+}
+
+// All that one try goes by. `levels` leaves out sparks, and `heard` has the samples of each step.
+pub spec data Try { levels: Int, heard: List<List<Sample>>, limit: Int }
+
+pub spec fn try_on(levels: [Arrival], order: Schedule, limit: Int) -> Try {
+  Try { levels: non_sparks(levels), heard: filed(levels, order), limit }
+}
+
+// Whether there are enough levels to try, and this message, with its checksum, is among the guesses
+// that are kept to the end.
+pub spec fn Try.can_deliver(self, message: [u8]) -> Bool {
+  message.size == @heard.size / 2 - frame.checksum_size
+    and @levels >= message.size + 4
+    and kept(@heard, @limit, @heard.size).has(frame.chunks_for(message))
+}
+
+// Whether this message can be delivered, and the other one doesn't beat it.
+pub spec fn Try.prefers(self, message: [u8], other: [u8]) -> Bool {
+  @can_deliver(message) and not beats(frame.chunks_for(other), frame.chunks_for(message), @heard)
+}
+
+// Whether this is the frame of the best message that can be delivered, or none if none can.
+pub spec fn Try.gives(self, found: List<u8>?) -> Bool {
+  (if found is some(bytes) {
+    frame.passes(bytes) and @can_deliver(bytes[..bytes.size - 4])
+  })
+    and every other: List<u8> {
+      if @can_deliver(other) {
+        found is some(bytes) and @prefers(bytes[..bytes.size - 4], other)
+      }
+    }
+}
+
+// The two tries that some levels get. Unless they're a mix, the second has nothing to go by.
+pub spec data Tries { first: Try, second: Try }
+
+pub spec fn tries_on(levels: [Arrival], order: Schedule, limit: Int) -> Tries {
+  Tries {
+    first: try_on(levels, order, limit),
+    second: try_on(if is_mix(levels) { without_figures(levels) } else { [] }, order, limit),
+  }
+}
+
+pub spec fn Tries.can_deliver(self, message: [u8]) -> Bool {
+  @first.can_deliver(message) or @second.can_deliver(message)
+}
+
+// Any message from the first try comes before all those from the second.
+pub spec fn Tries.prefers(self, message: [u8], other: [u8]) -> Bool {
+  if @first.can_deliver(other) { return @first.prefers(message, other) }
+  @first.can_deliver(message) or @second.prefers(message, other)
 }

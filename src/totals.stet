@@ -16,11 +16,11 @@ pub data Totals {
   second_ceiling: i128 = 0,
 }
 
-// The sums are proved exact. The widest only has a wrapping operator to save its guard.
+// The ceilings are proved exact, and only have wrapping operators to save their guards.
 pub inline fn Totals.add(edit self, level: i16, noise: Noise) {
   worst = beam.worst_cost(level, noise)
   @levels += 1
-  @ceiling += worst
+  @ceiling +%= worst
   if noise == trust.no_figure {
     @second_ceiling +%= worst
   } else {
@@ -36,8 +36,8 @@ pub inline fn Totals.is_mix(self) -> Bool { 0 < @figures < @levels }
 // Whether every cost would still fit in 62 bits with one more level, in a second try too if there'd
 // be one.
 pub inline fn Totals.has_room_for(self, level: i16, noise: Noise) -> Bool {
-  // No level adds as much as 2^31, so there's seldom any need to work it out.
-  if @ceiling < (1 << 62) - (1 << 31) and @second_ceiling < (1 << 62) - (1 << 31) { return true }
+  // No level adds as much as 2^31, so this only has to be worked out near the end.
+  if @ceiling < 1 << 61 and @second_ceiling < 1 << 61 { return true }
   var after = self
   after.add(level, noise)
   after.ceiling < 1 << 62 and (after.second_ceiling < 1 << 62 or not after.is_mix())

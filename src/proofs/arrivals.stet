@@ -14,6 +14,14 @@ proof fn part_of_ceiling(arrivals: [Arrival], from: Int, count: Int) {
   claim ceiling_of(arrivals[from..][..count]) <= ceiling_of(arrivals)
 }
 
+pub proof fn still_keeps_newest(kept: [Arrival], all: [Arrival], next: Arrival) {
+  require keeps_newest(kept, all)
+  claim keeps_newest(after_hearing(kept, next), all + [next])
+
+  part_fits(all + [next], 0, all.size)
+  prove (all + [next])[0..][..all.size] == all
+}
+
 // What one more level does to each of the totals that a receiver keeps.
 pub proof fn one_more(arrivals: [Arrival], next: Arrival) {
   spec all = arrivals + [next]

@@ -9,7 +9,7 @@ proof fn last_step_adds(all: [Arrival], guess: [Chunk], order: Schedule) {
 
   claim all.sum(arrival => added_by(arrival, guess, order))
     == all.sum(arrival => added_by(arrival, guess[..step], order))
-      + beam.distance(chain.state_after(guess), samples_of(step, all, order))
+      + beam.distance(chain.state_after(guess), arrivals.samples_of(step, all, order))
 
   if all.last() is some(last) {
     earlier = all[..all.size - 1]
@@ -17,12 +17,12 @@ proof fn last_step_adds(all: [Arrival], guess: [Chunk], order: Schedule) {
   }
 }
 
-proof fn only_one_is_best(tries: Tries, one: [u8], other: [u8]) {
-  require tries.prefers(one, other), tries.prefers(other, one)
+proof fn only_one_is_best(both: plain.Tries, one: [u8], other: [u8]) {
+  require both.prefers(one, other), both.prefers(other, one)
   claim one == other
 
-  plain.kept_in_order(tries.first.heard, tries.first.limit, tries.first.heard.size)
-  plain.kept_in_order(tries.second.heard, tries.second.limit, tries.second.heard.size)
+  plain.kept_in_order(both.first.heard, both.first.limit, both.first.heard.size)
+  plain.kept_in_order(both.second.heard, both.second.limit, both.second.heard.size)
   frame.chunks_tell_frames_apart(frame.sealed(one), frame.sealed(other))
 }
 
