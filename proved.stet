@@ -33,7 +33,7 @@ internal proof fn pass_visits_every_step(order: Schedule, first: Position) {
   pigeonhole_in_range(visited, step => step, 0, steps)
 }
 
-// Costs.
+// Costs and sparks.
 
 // A guess costs the sum of what each level adds, with the figure that it came with.
 internal proof fn cost_is_sum_of_arrivals(receiver: Receiver, guess: List<Chunk>) {
@@ -98,6 +98,15 @@ internal proof fn a_spark_favors_no_guess(
   cost_is_sum_of_arrivals(after, rival)
 }
 
+// No message is made up from sparks, which say nothing about what was sent. Only a mix gets a
+// second try, where no level is a spark.
+internal proof fn sparks_deliver_nothing(receiver: Receiver) {
+  claim if receiver.decode() is :delivered(message) {
+    arrivals.non_sparks(receiver.arrivals()) >= message.size + 4
+      or (is_mix(receiver.arrivals()) and receiver.levels_heard >= message.size + 4)
+  }
+}
+
 // A level adds nothing to a guess that hasn't yet reached its step.
 spec fn added_by(arrival: Arrival, guess: [Chunk], order: Schedule) -> Int {
   slot = order.slot(arrival.position)
@@ -118,10 +127,10 @@ internal proof fn the_past_is_left_behind(receiver: Receiver, fresh: Receiver, e
     receiver.decode() is :delivered(bytes) and bytes == message
   }
 
-  both = receiver.tries_on(receiver.in_window())
-  prove fresh.tries_on(fresh.arrivals()) == both
+  tried = receiver.attempt().window
+  prove fresh.attempt().all == tried
   if fresh.decode() is :delivered(message) {
-    if receiver.decode() is :delivered(bytes) { only_one_is_best(both, message, bytes) }
+    if receiver.decode() is :delivered(bytes) { only_one_is_best(tried, message, bytes) }
   }
 }
 
@@ -134,10 +143,10 @@ internal proof fn a_window_holds_nothing_back(receiver: Receiver, without: Recei
     receiver.decode() is :delivered(bytes) and (bytes == message or receiver.window_has(bytes))
   }
 
-  both = receiver.tries_on(receiver.arrivals())
+  tried = receiver.attempt().all
   if without.decode() is :delivered(message) {
     if receiver.decode() is :delivered(bytes) and not receiver.window_has(bytes) {
-      only_one_is_best(both, message, bytes)
+      only_one_is_best(tried, message, bytes)
     }
   }
 }
@@ -157,10 +166,8 @@ internal proof fn a_mix_holds_nothing_back(
   claim if without.decode() is :delivered(_) { receiver.decode() is :delivered(_) }
 }
 
-// Whether the levels in the window could deliver this message by themselves.
-spec fn Receiver.window_has(self, message: [u8]) -> Bool {
-  @tries_on(@in_window()).can_deliver(message)
-}
+// Whether the levels in the window deliver this message by themselves.
+spec fn Receiver.window_has(self, message: [u8]) -> Bool { @attempt().window.picks(message) }
 
 spec fn is_like_but_for_window(without: Receiver, receiver: Receiver) -> Bool {
   without.window is none
@@ -184,8 +191,8 @@ pub proof fn nearest_is_delivered(receiver: Receiver, message: List<u8>) {
   claim receiver.decode() is :delivered(bytes) and (bytes == message or receiver.window_has(bytes))
 
   nearest_is_kept(chunks, receiver.ledger.heard, receiver.limit, chunks.size)
-  prove receiver.tries_on(receiver.arrivals()).first.heard == receiver.ledger.heard
-  prove receiver.tries_on(receiver.arrivals()).first.can_deliver(message)
+  prove receiver.attempt().all.first.heard == receiver.ledger.heard
+  prove receiver.attempt().all.first.can_deliver(message)
   if receiver.decode() is :delivered(bytes) and not receiver.window_has(bytes) {
     prove frame.chunks_for(bytes) == chunks
     frame.chunks_tell_frames_apart(frame.sealed(bytes), frame.sealed(message))

@@ -162,59 +162,39 @@ inline fn Receiver.hear(edit self, arrival: Arrival) {
   }
 }
 
-// Returns the message if a guess passes its checksum, and otherwise asks for more levels. Each
-// call starts afresh. It tries the levels in the window, if there is one, and then all that has
-// been heard, so that a window that's too small for the signal can't stop a message. If only some
-// of either have a figure, and they deliver nothing, they're tried again as though none had one.
+// Returns the message if a guess passes its checksum, and otherwise asks for more levels. Each call
+// is a new attempt. It tries the levels in the window, if there is one, and then all that has been
+// heard, so that a window that's too small for the signal can't stop a message. If only some of
+// either have a figure, and they deliver nothing, they're tried again as though none had one.
 pub fn Receiver.decode(self) -> Outcome {
+  // The checksum. A message only comes from a frame that was found, and that ends in its CRC-32C.
   claim if result is :delivered(message) {
-    (@try_window() else @try_all()) is some(found) and frame.is_frame_of(found, message)
+    last search.find_frame returned some(found) and frame.is_frame_of(found, message)
+  }
+
+  // The choice. It's the best message of the earliest try that has any, as src/plain.stet defines.
+  claim if result is :delivered(message) {
+    @attempt().picks(message)
   } else {
-    @try_window() is none and @try_all() is none
+    @attempt().finds_nothing()
   }
 
-  // What's delivered is one of the final guesses, and the best of those that pass. It's from the
-  // window if that has any, and otherwise from all that has been heard.
-  spec recent = @tries_on(@in_window())
-  spec whole = @tries_on(@arrivals())
-  claim if result is :delivered(message) {
-    recent.can_deliver(message) or whole.can_deliver(message)
-  }
-
-  claim every other: List<u8> {
-    if recent.can_deliver(other) {
-      result is :delivered(message) and recent.prefers(message, other)
-    }
-  }
-
-  claim every other: List<u8> {
-    if whole.can_deliver(other) {
-      result is :delivered(message)
-        and (recent.can_deliver(message) or whole.prefers(message, other))
-    }
-  }
-
-  // No message is made up from sparks, which say nothing about what was sent. Only a mix gets a
-  // second try, where no level is a spark.
-  claim if result is :delivered(message) {
-    arrivals.non_sparks(@arrivals()) >= message.size + 4
-      or (is_mix(@arrivals()) and @levels_heard >= message.size + 4)
-  }
-
-  // Whatever it does to get there, it only ever has one beam at a time, with the caller's limit. A
-  // beam ends with the search that made it, and a search is only counted once it has ended.
+  // The limit. Each beam has the caller's, and is made after the last one's search has ended.
   claim before Beam.new(limit) { limit == @limit }
   claim before Beam.new(_) { Beam.new.calls.size <= search.find_frame.calls.size }
   spec searches = if is_mix(@arrivals()) { 2 } else { 1 }
   claim Beam.new.calls.size <= if @window is none { searches } else { 2 * searches }
 
-  claim if result is :needs_more(request) { request.count >= 1 }
-  claim if result is :needs_more(request) { follows_furthest(request.from, @arrivals()) }
+  // The request. It's for at least one level, after the furthest that has arrived.
+  claim if result is :needs_more(request) {
+    request.count >= 1 and follows_furthest(request.from, @arrivals())
+  }
+
   claim never panics
   claim terminates
 
   prove if @window is some(size) and @levels_heard <= size { @in_window() == @arrivals() }
-  found = @try_window() else @try_all() else return :needs_more(@request())
+  found = @try_window() else tries.run(@ledger, @limit) else return :needs_more(@request())
   proof frame.has_one_frame(found[..found.size - 4], found)
   :delivered(found[..found.size - frame.checksum_size])
 }
@@ -224,8 +204,6 @@ fn Receiver.try_window(self) -> List<u8>? {
   size = try @window
   if @levels_heard > size { tries.run(@ledger.of_newest(@newest), @limit) } else { none }
 }
-
-fn Receiver.try_all(self) -> List<u8>? { tries.run(@ledger, @limit) }
 
 // Requests grow with what has been heard, so that a weak signal doesn't take thousands of attempts.
 fn Receiver.request(self) -> Request {
@@ -251,6 +229,6 @@ spec fn Receiver.in_window(self) -> List<Arrival> {
   @arrivals()[max(@arrivals().size - (@window else 0), 0)..]
 }
 
-spec fn Receiver.tries_on(self, levels: [Arrival]) -> plain.Tries {
-  plain.tries_on(levels, @ledger.schedule, @limit)
+spec fn Receiver.attempt(self) -> plain.Attempt {
+  plain.attempt_on(@in_window(), @arrivals(), @ledger.schedule, @limit)
 }

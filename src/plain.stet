@@ -1,6 +1,7 @@
 // What the decoder has to do, in the plainest terms. Only claims use this, so it's never built.
 //
-// A guess here is the whole list of its chunks, and `heard` has the samples of each step.
+// An attempt is one call of `decode`. It makes up to four tries, and each may make one search. A
+// guess here is the whole list of its chunks, and `heard` has the samples of each step.
 
 part proofs/plain
 
@@ -63,7 +64,7 @@ pub spec fn cost(guess: [Chunk], heard: [List<Sample>]) -> Int {
 // All that one try goes by. `levels` leaves out sparks, and `heard` has the samples of each step.
 pub spec data Try { levels: Int, heard: List<List<Sample>>, limit: Int }
 
-pub spec fn try_on(levels: [Arrival], order: Schedule, limit: Int) -> Try {
+spec fn try_on(levels: [Arrival], order: Schedule, limit: Int) -> Try {
   Try { levels: non_sparks(levels), heard: filed(levels, order), limit }
 }
 
@@ -75,21 +76,21 @@ pub spec fn Try.can_deliver(self, message: [u8]) -> Bool {
     and kept(@heard, @limit, @heard.size).has(frame.chunks_for(message))
 }
 
-// Whether this message can be delivered, and the other one doesn't beat it.
-pub spec fn Try.prefers(self, message: [u8], other: [u8]) -> Bool {
-  @can_deliver(message) and not beats(frame.chunks_for(other), frame.chunks_for(message), @heard)
+// Whether this message can be delivered, and no other that can beats it.
+pub spec fn Try.picks(self, message: [u8]) -> Bool {
+  @can_deliver(message) and every other: List<u8> {
+    not (@can_deliver(other) and beats(frame.chunks_for(other), frame.chunks_for(message), @heard))
+  }
 }
 
-// Whether this is the frame of the best message that can be delivered, or none if none can.
+pub spec fn Try.finds_nothing(self) -> Bool {
+  every message: List<u8> { not @can_deliver(message) }
+}
+
+// Whether this is the frame of the message that's picked, or none if there isn't one.
 pub spec fn Try.gives(self, found: List<u8>?) -> Bool {
-  (if found is some(bytes) {
-    frame.passes(bytes) and @can_deliver(bytes[..bytes.size - 4])
-  })
-    and every other: List<u8> {
-      if @can_deliver(other) {
-        found is some(bytes) and @prefers(bytes[..bytes.size - 4], other)
-      }
-    }
+  bytes = found else return @finds_nothing()
+  frame.passes(bytes) and @picks(bytes[..bytes.size - 4])
 }
 
 // The two tries that some levels get. Unless they're a mix, the second has nothing to go by.
@@ -102,12 +103,23 @@ pub spec fn tries_on(levels: [Arrival], order: Schedule, limit: Int) -> Tries {
   }
 }
 
-pub spec fn Tries.can_deliver(self, message: [u8]) -> Bool {
-  @first.can_deliver(message) or @second.can_deliver(message)
+// Any message from the first try comes before all those from the second.
+pub spec fn Tries.picks(self, message: [u8]) -> Bool {
+  @first.picks(message) or (@first.finds_nothing() and @second.picks(message))
 }
 
-// Any message from the first try comes before all those from the second.
-pub spec fn Tries.prefers(self, message: [u8], other: [u8]) -> Bool {
-  if @first.can_deliver(other) { return @first.prefers(message, other) }
-  @first.can_deliver(message) or @second.prefers(message, other)
+pub spec fn Tries.finds_nothing(self) -> Bool { @first.finds_nothing() and @second.finds_nothing() }
+
+// All the tries of one call of `decode`. With no window, the first two have nothing to go by.
+pub spec data Attempt { window: Tries, all: Tries }
+
+pub spec fn attempt_on(window: [Arrival], all: [Arrival], order: Schedule, limit: Int) -> Attempt {
+  Attempt { window: tries_on(window, order, limit), all: tries_on(all, order, limit) }
 }
+
+// Whether this is the message to deliver. Any from the window comes before all the rest.
+pub spec fn Attempt.picks(self, message: [u8]) -> Bool {
+  @window.picks(message) or (@window.finds_nothing() and @all.picks(message))
+}
+
+pub spec fn Attempt.finds_nothing(self) -> Bool { @window.finds_nothing() and @all.finds_nothing() }

@@ -17,12 +17,12 @@ proof fn last_step_adds(all: [Arrival], guess: [Chunk], order: Schedule) {
   }
 }
 
-proof fn only_one_is_best(both: plain.Tries, one: [u8], other: [u8]) {
-  require both.prefers(one, other), both.prefers(other, one)
+proof fn only_one_is_best(tried: plain.Tries, one: [u8], other: [u8]) {
+  require tried.picks(one), tried.picks(other)
   claim one == other
 
-  plain.kept_in_order(both.first.heard, both.first.limit, both.first.heard.size)
-  plain.kept_in_order(both.second.heard, both.second.limit, both.second.heard.size)
+  plain.kept_in_order(tried.first.heard, tried.first.limit, tried.first.heard.size)
+  plain.kept_in_order(tried.second.heard, tried.second.limit, tried.second.heard.size)
   frame.chunks_tell_frames_apart(frame.sealed(one), frame.sealed(other))
 }
 
