@@ -37,9 +37,9 @@ internal proof fn pass_visits_every_step(order: Schedule, first: Position) {
 
 // A guess costs the sum of what each level adds, with the figure that it came with.
 internal proof fn cost_is_sum_of_arrivals(receiver: Receiver, guess: List<Chunk>) {
-  require guess.size <= receiver.ledger.heard.size
+  require guess.size <= receiver.steps()
   decreases guess.size
-  claim plain.cost(guess, receiver.ledger.heard)
+  claim receiver.cost_of(guess)
     == receiver.arrivals().sum(arrival => added_by(arrival, guess, receiver.ledger.schedule))
 
   if guess.size > 0 {
@@ -49,9 +49,9 @@ internal proof fn cost_is_sum_of_arrivals(receiver: Receiver, guess: List<Chunk>
 }
 
 internal proof fn order_changes_no_cost(one: Receiver, other: Receiver, guess: List<Chunk>) {
-  require guess.size <= one.ledger.heard.size, one.ledger.heard.size == other.ledger.heard.size
+  require guess.size <= one.steps(), one.steps() == other.steps()
   require is_permutation(one.arrivals(), other.arrivals())
-  claim plain.cost(guess, one.ledger.heard) == plain.cost(guess, other.ledger.heard)
+  claim one.cost_of(guess) == other.cost_of(guess)
 
   cost_is_sum_of_arrivals(one, guess)
   cost_is_sum_of_arrivals(other, guess)  // The two sums have the same terms.
@@ -65,12 +65,9 @@ internal proof fn a_figure_bounds_the_harm(
   guess: List<Chunk>,
 ) {
   require after.arrivals() == before.arrivals() + [level], level.noise != trust.no_figure
-  require guess.size <= before.ledger.heard.size,
-    before.ledger.heard.size == after.ledger.heard.size
+  require guess.size <= before.steps(), before.steps() == after.steps()
 
-  claim 0
-    <= plain.cost(guess, after.ledger.heard) - plain.cost(guess, before.ledger.heard)
-    <= 36 * (1 << 24)
+  claim 0 <= after.cost_of(guess) - before.cost_of(guess) <= 36 * (1 << 24)
 
   cost_is_sum_of_arrivals(before, guess)
   cost_is_sum_of_arrivals(after, guess)
@@ -86,11 +83,10 @@ internal proof fn a_spark_favors_no_guess(
 ) {
   require after.arrivals() == before.arrivals() + [spark], spark.noise != trust.no_figure
   require spark.level >= 127 + 6 * spark.noise or spark.level <= -128 - 6 * spark.noise
-  require guess.size == rival.size, guess.size <= before.ledger.heard.size
-  require before.ledger.heard.size == after.ledger.heard.size
+  require guess.size == rival.size, guess.size <= before.steps()
+  require before.steps() == after.steps()
 
-  claim plain.cost(guess, after.ledger.heard) - plain.cost(guess, before.ledger.heard)
-    == plain.cost(rival, after.ledger.heard) - plain.cost(rival, before.ledger.heard)
+  claim after.cost_of(guess) - before.cost_of(guess) == after.cost_of(rival) - before.cost_of(rival)
 
   cost_is_sum_of_arrivals(before, guess)
   cost_is_sum_of_arrivals(after, guess)
@@ -102,10 +98,14 @@ internal proof fn a_spark_favors_no_guess(
 // second try, where no level is a spark.
 internal proof fn sparks_deliver_nothing(receiver: Receiver) {
   claim if receiver.decode() is :delivered(message) {
-    arrivals.non_sparks(receiver.arrivals()) >= message.size + 4
+    non_sparks(receiver.arrivals()) >= message.size + 4
       or (is_mix(receiver.arrivals()) and receiver.levels_heard >= message.size + 4)
   }
 }
+
+spec fn Receiver.steps(self) -> Int { @ledger.heard.size }
+
+spec fn Receiver.cost_of(self, guess: [Chunk]) -> Int { plain.cost(guess, @ledger.heard) }
 
 // A level adds nothing to a guess that hasn't yet reached its step.
 spec fn added_by(arrival: Arrival, guess: [Chunk], order: Schedule) -> Int {
@@ -160,8 +160,7 @@ internal proof fn a_mix_holds_nothing_back(
 ) {
   require levels == receiver.in_window() or levels == receiver.arrivals()
   require is_mix(levels)
-  require is_like_but_for_window(without, receiver),
-    without.arrivals() == arrivals.without_figures(levels)
+  require is_like_but_for_window(without, receiver), without.arrivals() == without_figures(levels)
 
   claim if without.decode() is :delivered(_) { receiver.decode() is :delivered(_) }
 }
@@ -185,7 +184,7 @@ pub proof fn nearest_is_delivered(receiver: Receiver, message: List<u8>) {
   spec chunks = frame.chunks_for(message)
 
   require message.size == receiver.message_size(),
-    arrivals.non_sparks(receiver.arrivals()) >= message.size + 4
+    non_sparks(receiver.arrivals()) >= message.size + 4
   require every steps in 0..=chunks.size { is_nearest(chunks[..steps], receiver.ledger.heard) }
 
   claim receiver.decode() is :delivered(bytes) and (bytes == message or receiver.window_has(bytes))

@@ -5,7 +5,9 @@ pub module
 
 part proved, src/proofs/spinal
 
-import ./src/arrivals { Arrival, arrivals_of, follows_furthest, is_mix, keeps_newest }
+import ./src/arrivals {
+  Arrival, arrivals_of, follows_furthest, is_mix, keeps_newest, non_sparks, without_figures,
+}
 import ./src/beam { Beam, Sample }
 import ./src/chain
 import ./src/frame { Chunk }
