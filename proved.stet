@@ -69,7 +69,7 @@ internal proof fn a_figure_bounds_the_harm(
 
   claim 0 <= after.cost_of(guess) - before.cost_of(guess) <= 36 * (1 << 24)
 
-  cost_is_sum_of_arrivals(before, guess)
+  cost_is_sum_of_arrivals(before, guess)  // The two sums differ by one term.
   cost_is_sum_of_arrivals(after, guess)
 }
 
@@ -128,7 +128,6 @@ internal proof fn the_past_is_left_behind(receiver: Receiver, fresh: Receiver, e
   }
 
   tried = receiver.attempt().window
-  prove fresh.attempt().all == tried
   if fresh.decode() is :delivered(message) {
     if receiver.decode() is :delivered(bytes) { only_one_is_best(tried, message, bytes) }
   }
@@ -222,8 +221,6 @@ pub proof fn clean_signal_is_delivered(receiver: Receiver, message: List<u8>, se
       state,
       receiver.ledger.schedule,
     )
-    prove receiver.ledger.heard[step]
-      == arrivals.samples_of(step, receiver.arrivals(), receiver.ledger.schedule)
   }
 
   prove every steps in 0..=chunks.size { is_nearest(chunks[..steps], receiver.ledger.heard) } by {

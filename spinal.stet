@@ -135,10 +135,10 @@ pub fn Receiver.receive(edit self, from: Position, levels: [Level], figure: Nois
   for offset, level in levels {
     spec so_far = (old self).arrivals() + burst[..offset]
 
-    invariant keeps_newest(@arrivals(), so_far) and @has_settings_of(old self)
+    // Even after starting afresh, what's kept is the newest, which the window relies on.
+    invariant keeps_newest(@arrivals(), so_far)
 
     proof arrivals.still_keeps_newest(@arrivals(), so_far, burst[offset])
-    prove (old self).arrivals() + burst[..offset + 1] == so_far + [burst[offset]]
     @hear(Arrival { position: from +% u64(offset), level, noise })
   }
 }

@@ -61,7 +61,6 @@ pub fn Ledger.of_newest(self, newest: Deque<Arrival>) -> Ledger {
     invariant recent.arrivals == @arrivals[start..][..at] and recent.schedule == @schedule
 
     proof arrivals.part_fits(@arrivals, start, at + 1)
-    prove recent.arrivals + [arrival] == @arrivals[start..][..at + 1]
     recent.add(arrival)
   }
 

@@ -19,7 +19,6 @@ pub proof fn still_keeps_newest(kept: [Arrival], all: [Arrival], next: Arrival) 
   claim keeps_newest(after_hearing(kept, next), all + [next])
 
   part_fits(all + [next], 0, all.size)
-  prove (all + [next])[0..][..all.size] == all
 }
 
 // What one more level does to each of the totals that a receiver keeps.
