@@ -118,9 +118,10 @@ pub fn Receiver.new(
 //
 // The higher a burst's `figure`, the less its levels count, and a gap of over six figures counts
 // as six. A figure is taken on trust, so one that's far too small can stop a message. Levels that
-// have none, their own or the usual one, are trusted least, and count however loud they are. One
-// that's at least six figures outside the sender's range is a spark, and doesn't count toward the
-// levels that `decode` needs before it tries.
+// have none, their own or the usual one, are trusted least, and count however loud they are.
+//
+// A spark is a level that has a figure, and is at least six figures outside the sender's range. It
+// doesn't count toward the levels that a try needs.
 //
 // If a cost could no longer fit in 62 bits, the receiver forgets what it has heard and starts
 // afresh. That takes over 4 billion levels, even if all are as loud as can be.
@@ -148,6 +149,7 @@ inline fn Receiver.hear(edit self, arrival: Arrival) {
   claim @has_settings_of(old self)
   claim never panics
 
+  // Refusing the level instead would stop the message for good.
   if not @ledger.has_room_for(arrival) {
     self = Receiver(@message_size(), @limit, @usual_figure, @window)
   }
